@@ -1,0 +1,97 @@
+// What's known about a campaign, and what it means for an audience to fit that.
+//
+// Each person saw exactly one combination of channels. A combination is a number with a bit for
+// each channel, so 0 stands for the people who saw nothing.
+import big { Integer }
+
+pub const zero: Integer = Integer.from_int(0)
+
+// The people who saw any one of some combinations. The name is how the user wrote it.
+pub data Group { members: List<Bool>, name: Text = "" }
+
+pub fn Group.of(combinations: Size, is_member: fn(Size) -> Bool) -> Group {
+  Group { members: List.filled_by(combinations, is_member) }
+}
+
+pub spec fn Group.includes(self, combination: Int) -> Bool {
+  0 <= combination < @members.size and @members[combination]
+}
+
+pub fn Group.has(self, combination: Size) -> Bool {
+  claim result == @includes(combination)
+
+  combination < @members.size and @members[combination]
+}
+
+pub table Relation | symbol: Str {
+  exactly          | "="
+  at_most          | "<="
+  at_least         | ">="
+}
+
+// A statement about how many people are in a group. It has a line if it's from the input.
+pub data Count { group: Group, relation: Relation, people: Integer, line: Int? = none }
+
+pub data Facts { combinations: Size, counts: List<Count> }
+
+// How many people saw each combination. Claims range over these, whose numbers have no limit.
+pub spec data Audience { people: List<Int> }
+
+pub spec fn Audience.size_of(self, group: Group) -> Int {
+  range_list(0, @people.size).sum(at => if group.includes(at) { @people[at] } else { 0 })
+}
+
+pub spec fn Audience.meets(self, count: Count) -> Bool {
+  match count.relation {
+    :exactly => @size_of(count.group) == count.people.value()
+    :at_most => @size_of(count.group) <= count.people.value()
+    :at_least => @size_of(count.group) >= count.people.value()
+  }
+}
+
+pub spec fn Audience.fits(self, facts: Facts) -> Bool {
+  @people.size == facts.combinations
+    and (every people in @people { people >= 0 })
+    and (every count in facts.counts { @meets(count) })
+}
+
+// An audience that the program has worked out, and can print.
+pub data Example { people: List<Integer> }
+
+pub spec fn Example.audience(self) -> Audience {
+  Audience { people: @people.map(people => people.value()) }
+}
+
+pub fn Example.size_of(self, group: Group) -> Integer {
+  claim result.value() == @audience().size_of(group)
+
+  var size = zero
+  for combination, people in @people {
+    invariant size.value() == range_list(0, combination)
+      .sum(at => if group.includes(at) { @audience().people[at] } else { 0 })
+
+    if group.has(combination) { size = size.add(people) }
+  }
+
+  size
+}
+
+fn Example.meets(self, count: Count) -> Bool {
+  claim result == @audience().meets(count)
+
+  order = @size_of(count.group).compare(count.people)
+  match count.relation {
+    :exactly => order == 0
+    :at_most => order <= 0
+    :at_least => order >= 0
+  }
+}
+
+pub fn Example.fits(self, facts: Facts) -> Bool {
+  claim result == @audience().fits(facts)
+
+  prove every at in 0..@people.size { @audience().people[at] == @people[at].value() }
+  @people.size == facts.combinations
+    and @people.all(people => people.compare(zero) >= 0)
+    and facts.counts.all(count => @meets(count))
+}

@@ -1,0 +1,22 @@
+// Short ways to write facts in tests.
+import big { Integer }
+import ./facts { Count, Example, Facts, Group, Relation }
+
+pub fn integers(numbers: [Int]) -> List<Integer> { numbers.map(number => Integer.from_int(number)) }
+
+pub fn example(people: [Int]) -> Example { Example { people: integers(people) } }
+
+// The group of just these combinations, of at most three channels.
+pub fn group(members: [Int]) -> Group { Group.of(8, combination => members.has(combination)) }
+
+pub fn count(members: [Int], relation: Relation, people: Int) -> Count {
+  Count { group: group(members), relation, people: Integer.from_int(people) }
+}
+
+// Two channels, with 10 people in the first and 6 in the second, of whom at most 4 saw both.
+pub fn two_channels() -> Facts {
+  Facts {
+    combinations: 4,
+    counts: [count([1, 3], :exactly, 10), count([2, 3], :exactly, 6), count([3], :at_most, 4)],
+  }
+}

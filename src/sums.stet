@@ -1,0 +1,155 @@
+// Weighted sums of counts, and the check that one of them proves something.
+//
+// Multiply each count by a weight, and add them up. That counts each person some number of times,
+// which depends only on the combination that they saw. If it counts everyone in a group at least
+// `times` times, and nobody else fewer than 0 times, then `times` times the group's size is at most
+// the sum. A negative `times` makes that a lower bound. With 0, a negative sum is a contradiction.
+import big { Integer }
+import ./facts { Audience, Count, Facts, Group, Relation, zero }
+
+pub data Term { weight: Integer, count: Count }
+pub data WeightedSum { terms: List<Term> }
+
+// Says whether a count stays an upper limit when it's multiplied by a weight with this sign.
+table allows_sign(relation: Relation, sign: Int) -> Bool {
+  :exactly  | _ => true
+  :at_most  | _ => sign >= 0
+  :at_least | _ => sign <= 0
+}
+
+pub spec fn WeightedSum.value(self) -> Int {
+  @terms.sum(term => term.weight.value() * term.count.people.value())
+}
+
+pub fn WeightedSum.total(self) -> Integer {
+  claim result.value() == @value()
+
+  var total = zero
+  for done, term in @terms {
+    invariant total.value()
+      == @terms[..done].sum(each => each.weight.value() * each.count.people.value())
+
+    total = total.add(term.weight.mul(term.count.people))
+  }
+
+  total
+}
+
+spec fn Term.weight_at(self, combination: Int) -> Int {
+  if @count.group.includes(combination) { @weight.value() } else { 0 }
+}
+
+spec fn WeightedSum.weight_at(self, combination: Int) -> Int {
+  @terms.sum(term => term.weight_at(combination))
+}
+
+// Returns how many times the sum counts a person who saw this combination.
+fn WeightedSum.times_counted(self, combination: Size) -> Integer {
+  claim result.value() == @weight_at(combination)
+
+  var times = zero
+  for done, term in @terms {
+    invariant times.value() == @terms[..done].sum(each => each.weight_at(combination))
+
+    if term.count.group.has(combination) { times = times.add(term.weight) }
+  }
+
+  times
+}
+
+// The argument at the top of this file, which a reader of the report can follow by hand.
+pub spec fn WeightedSum.covers(self, facts: Facts, group: Group, times: Int) -> Bool {
+  (every term in @terms { facts.counts.has(term.count) and term.is_upper_limit() })
+    and every at in 0..facts.combinations {
+      @weight_at(at) >= if group.includes(at) { times } else { 0 }
+    }
+}
+
+spec fn Term.is_upper_limit(self) -> Bool {
+  match @count.relation {
+    :exactly => true
+    :at_most => @weight.value() >= 0
+    :at_least => @weight.value() <= 0
+  }
+}
+
+// Checks that `times` times the group's size can't be more than the sum's total.
+pub fn WeightedSum.limits(self, facts: Facts, group: Group, times: Integer) -> Bool {
+  claim result == @covers(facts, group, times.value())
+  claim if result {
+    every audience: Audience {
+      if audience.fits(facts) { times.value() * audience.size_of(group) <= @value() }
+    }
+  } by {
+    prove every audience: Audience {
+      if audience.fits(facts) { times.value() * audience.size_of(group) <= @value() }
+    } by {
+      covering_sum_is_a_limit(self, facts, group, times.value(), audience)
+    }
+  }
+
+  for term in @terms {
+    if not facts.counts.has(term.count) { return false }
+    if not allows_sign(term.count.relation, term.weight.compare(zero)) { return false }
+  }
+
+  for combination in 0..facts.combinations {
+    needed = if group.has(combination) { times } else { zero }
+    if @times_counted(combination).compare(needed) < 0 { return false }
+  }
+
+  true
+}
+
+// Adding up the weighted groups is the same as adding up each person's weight.
+proof fn by_counts_or_by_people(sum: WeightedSum, audience: Audience) {
+  decreases sum.terms.size
+  claim sum.terms.sum(term => term.weight.value() * audience.size_of(term.count.group))
+    == range_list(0, audience.people.size).sum(at => audience.people[at] * sum.weight_at(at))
+
+  if sum.terms.last() is some(last) {
+    rest = WeightedSum { terms: sum.terms[..sum.terms.size - 1] }
+    combinations = range_list(0, audience.people.size)
+    by_counts_or_by_people(rest, audience)
+    sum_scaled(
+      combinations,
+      last.weight.value(),
+      at => if last.count.group.includes(at) { audience.people[at] } else { 0 },
+      at => audience.people[at] * last.weight_at(at),
+    )
+    prove every at in combinations { sum.weight_at(at) == rest.weight_at(at) + last.weight_at(at) }
+    prove combinations.sum(at => audience.people[at] * sum.weight_at(at))
+      == combinations.sum(at => audience.people[at] * rest.weight_at(at))
+        + combinations.sum(at => audience.people[at] * last.weight_at(at))
+  }
+}
+
+proof fn covering_sum_is_a_limit(
+  sum: WeightedSum,
+  facts: Facts,
+  group: Group,
+  times: Int,
+  audience: Audience,
+) {
+  require sum.covers(facts, group, times), audience.fits(facts)
+  claim times * audience.size_of(group) <= sum.value()
+
+  combinations = range_list(0, audience.people.size)
+  sum_scaled(
+    combinations,
+    times,
+    at => if group.includes(at) { audience.people[at] } else { 0 },
+    at => if group.includes(at) { audience.people[at] * times } else { 0 },
+  )
+  sum_le(
+    combinations,
+    at => if group.includes(at) { audience.people[at] * times } else { 0 },
+    at => audience.people[at] * sum.weight_at(at),
+  )
+  by_counts_or_by_people(sum, audience)
+  sum_le(
+    sum.terms,
+    term => term.weight.value() * audience.size_of(term.count.group),
+    term => term.weight.value() * term.count.people.value(),
+  )
+}
