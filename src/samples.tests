@@ -20,3 +20,21 @@ pub fn two_channels() -> Facts {
     counts: [count([1, 3], :exactly, 10), count([2, 3], :exactly, 6), count([3], :at_most, 4)],
   }
 }
+
+// Generated facts about three channels, with numbers so small that every audience can be listed.
+pub type Few = Int where 0 <= it <= 4
+pub data Drawn { members: u8, relation: Relation, people: Few }
+
+// The group of the combinations whose bits are set.
+pub fn drawn_group(members: u8) -> Group { Group.of(8, at => (Int(members) >> at) & 1 == 1) }
+
+pub fn drawn_facts(drawn: [Drawn]) -> Facts {
+  counts = List.filled_by(drawn.size, at => Count {
+    group: drawn_group(drawn[at].members),
+    relation: drawn[at].relation,
+    people: Integer.from_int(drawn[at].people),
+    line: at + 1,
+  })
+
+  Facts { combinations: 8, counts }
+}

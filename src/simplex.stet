@@ -1,0 +1,197 @@
+// The simplex method, in exact arithmetic. It only proposes: its callers check what it returns.
+//
+// There's a variable for each combination's people, and then one for each count's slack, which is
+// how far its group's size is from its number. None may be negative, and an exact count's slack is
+// fixed at 0. Each row gives one *basic* variable in terms of the others, which have a column each
+// and are 0 for now. The last column is the constant, and so the row's current value.
+import big { Integer }
+import ./facts { Count, Facts, Group, zero }
+import ./rows { Row }
+import ./sums { Term, WeightedSum }
+
+pub type Tableau {
+  pub readonly facts: Facts,
+  rows: List<Row>,
+  row_variables: List<Size>,
+  column_variables: List<Size>,
+  cost: Row,  // This is what the method minimizes.
+  determinant: Integer,
+  // Greedy pivots are quick, but can cycle. After this many, Bland's rule takes over, which can't.
+  greedy_pivots: Size,
+}
+
+// A fraction whose denominator is above zero.
+pub data Fraction { numerator: Integer, denominator: Integer }
+
+fn Fraction.compare(self, other: Fraction) -> Int {
+  @numerator.mul(other.denominator).compare(other.numerator.mul(@denominator))
+}
+
+// Starts from an empty audience. `costs` has a price for one person in each combination.
+pub fn Tableau.new(facts: Facts, costs: [Int], greedy_pivots: Size = 5_000) -> Tableau {
+  require costs.size == facts.combinations, costs.all(cost => cost >= 0)
+
+  one = Integer.from_int(1)
+  var tableau = Tableau {
+    facts: Facts { combinations: facts.combinations, counts: [] },
+    rows: [],
+    row_variables: [],
+    column_variables: List<Size>.filled_by(facts.combinations, combination => combination),
+    cost: Row.new(costs.map(cost => Integer.from_int(cost)) + [zero], one),
+    determinant: one,
+    greedy_pivots,
+  }
+
+  for count in facts.counts { tableau.add(count) }
+  tableau
+}
+
+// Adds a count, which the current audience needn't meet until the next `settle`.
+pub fn Tableau.add(edit self, count: Count) {
+  sign = slack_sign(count)
+  @rows.push(@row_for(count.people.mul_int(sign), -sign, count.group))
+  @row_variables.push(@facts.combinations + @facts.counts.size)
+  @facts.counts.push(count)
+}
+
+// A count's slack is this sign times its number less its group's size.
+fn slack_sign(count: Count) -> Int {
+  if count.relation is :at_least { -1 } else { 1 }
+}
+
+// Writes `constant + factor * the group's size` in terms of the current columns.
+fn Tableau.row_for(self, constant: Integer, factor: Int, group: Group) -> Row {
+  is_member = List.filled_by(@facts.combinations + @facts.counts.size, variable => {
+    variable < @facts.combinations and group.has(variable)
+  })
+
+  scaled = @determinant.mul_int(factor)
+  direct = @column_variables.map(variable => if is_member[variable] { scaled } else { zero })
+  var row = Row.new(direct + [constant.mul(@determinant)], @determinant)
+  for at, variable in @row_variables {
+    if is_member[variable] { row.add(factor, @rows[at].over(@determinant)) }
+  }
+
+  row
+}
+
+fn Tableau.constant_column(self) -> Size { @column_variables.size }
+
+fn Tableau.is_fixed(self, variable: Size) -> Bool {
+  variable >= @facts.combinations
+    and @facts.counts[variable - @facts.combinations].relation is :exactly
+}
+
+fn Tableau.value(self, row: Size) -> Fraction {
+  Fraction { numerator: @rows[row].numerator(@constant_column()), denominator: @rows[row].divisor }
+}
+
+// Returns how many people saw each combination in the current audience.
+pub fn Tableau.people(self) -> List<Fraction> {
+  nobody = Fraction { numerator: zero, denominator: Integer.from_int(1) }
+  var people = List.filled(@facts.combinations, nobody)
+  for row, variable in @row_variables {
+    if variable < @facts.combinations { people[variable] = @value(row) }
+  }
+
+  people
+}
+
+fn Tableau.pivot(edit self, row: Size, column: Size) {
+  solved = @rows[row].over(@determinant).solved_for(column)
+  for at in 0..@rows.size {
+    if at != row { @rows[at].substitute(column, solved) }
+  }
+
+  @cost.substitute(column, solved)
+  @determinant = solved.divisor
+  @rows[row] = solved
+  swap(edit @row_variables[row], edit @column_variables[column])
+}
+
+// A row or a column that a pivot could use. The lowest score wins, and then the lowest variable.
+data Candidate { position: Size, variable: Size, score: Fraction }
+
+fn keep_best(edit best: Candidate?, take candidate: Candidate) {
+  if best is some(held) {
+    if (held.score.compare(candidate.score), held.variable) < (0, candidate.variable) { return }
+  }
+
+  best = candidate
+}
+
+// Scores a candidate by how far it is from 0. Under Bland's rule, all of them tie.
+fn urgency(amount: Fraction, is_greedy: Bool) -> Fraction {
+  Fraction { ..amount, numerator: if is_greedy { amount.numerator.abs().neg() } else { zero } }
+}
+
+fn ratio(a: Integer, b: Integer) -> Fraction {
+  Fraction { numerator: a.abs(), denominator: b.abs() }
+}
+
+// Moves to the cheapest audience that fits the counts, by the dual simplex method. It may have
+// fractions of people. If there's none, this returns a sum of the counts that shows why.
+pub fn Tableau.settle(edit self) -> WeightedSum? {
+  var pivots = 0
+  loop {
+    row = try @broken_row(pivots < @greedy_pivots)
+    sign = @rows[row].sign(@constant_column())
+    column = @mending_column(row, -sign) else return @contradiction(row, sign)
+    @pivot(row, column)
+    pivots += 1
+  }
+}
+
+// Finds a row whose variable has a value that it mustn't have.
+fn Tableau.broken_row(self, is_greedy: Bool) -> Size? {
+  var best: Candidate? = none
+  for position, variable in @row_variables {
+    sign = @rows[position].sign(@constant_column())
+    if sign < 0 or (sign > 0 and @is_fixed(variable)) {
+      score = urgency(@value(position), is_greedy)
+      keep_best(edit best, Candidate { position, variable, score })
+    }
+  }
+
+  best?.position
+}
+
+// Finds the column that moves a row's value in `direction` at the least cost.
+fn Tableau.mending_column(self, row: Size, direction: Int) -> Size? {
+  var best: Candidate? = none
+  for position, variable in @column_variables {
+    if @rows[row].sign(position) == direction and not @is_fixed(variable) {
+      score = ratio(@cost.numerator(position), @rows[row].numerator(position))
+      keep_best(edit best, Candidate { position, variable, score })
+    }
+  }
+
+  best?.position
+}
+
+// Reads the sum out of a row that no column can mend, and whose value has this sign.
+fn Tableau.contradiction(self, row: Size, sign: Int) -> WeightedSum {
+  var multipliers = @multipliers(@rows[row], sign)
+  multipliers[@row_variables[row]] = @rows[row].divisor.mul_int(-sign)
+  @sum_of_slacks(multipliers)
+}
+
+// Returns each variable's numerator in a row, times `sign`.
+fn Tableau.multipliers(self, row: Row, sign: Int) -> List<Integer> {
+  var multipliers = List.filled(@facts.combinations + @facts.counts.size, zero)
+  for column, variable in @column_variables {
+    multipliers[variable] = row.numerator(column).mul_int(sign)
+  }
+
+  multipliers
+}
+
+fn Tableau.sum_of_slacks(self, multipliers: [Integer]) -> WeightedSum {
+  var terms = List<Term>()
+  for at, count in @facts.counts {
+    weight = multipliers[@facts.combinations + at].mul_int(slack_sign(count))
+    if not weight.is_zero() { terms.push(Term { weight, count }) }
+  }
+
+  WeightedSum { terms }
+}

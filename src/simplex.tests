@@ -1,0 +1,37 @@
+import ./facts { Example }
+import ./samples { Drawn, count, drawn_facts, example, group, two_channels }
+
+// The current audience and its facts, both multiplied by the determinant to clear the fractions.
+fn Tableau.scaled(self) -> (Example, Facts) {
+  people = @people().map(each => {
+    (each.numerator.mul(@determinant).div_rem_floor(each.denominator)
+      else panic("no divisor")).quotient
+  })
+
+  counts = @facts.counts.map(each => Count { ..each, people: each.people.mul(@determinant) })
+  (Example { people }, Facts { ..@facts, counts })
+}
+
+test "settling finds the cheapest audience that fits" {
+  var tableau = Tableau.new(two_channels(), [1, 1, 1, 1])
+  expect tableau.settle() is none
+  expect tableau.scaled().0 == example([0, 6, 2, 4])
+
+  tableau.add(count([1], :at_least, 9))
+  expect tableau.settle() is none
+  expect tableau.scaled().0 == example([0, 9, 5, 1])
+}
+
+test "settling gives an audience that fits, or a sum that rules all of them out" (
+  drawn: List<Drawn>,
+  costs: [u8; 8],
+) {
+  facts = drawn_facts(drawn)
+  var tableau = Tableau.new(facts, costs.map(cost => Int(cost)), greedy_pivots: each(0, 2, 5_000))
+  if tableau.settle() is some(sum) {
+    expect sum.limits(facts, group([]), zero) and sum.total().sign() < 0
+  } else {
+    (people, scaled_facts) = tableau.scaled()
+    expect people.fits(scaled_facts)
+  }
+}
