@@ -38,3 +38,9 @@ pub fn drawn_facts(drawn: [Drawn]) -> Facts {
 
   Facts { combinations: 8, counts }
 }
+
+// Three separate combinations, each two of which have `people` between them. So each has half that.
+pub fn triangle(relation: Relation, people: Int) -> Facts {
+  pairs: List<List<Int>> = [[1, 2], [2, 4], [1, 4]]
+  Facts { combinations: 8, counts: pairs.map(pair => count(pair, relation, people)) }
+}

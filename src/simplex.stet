@@ -195,3 +195,47 @@ fn Tableau.sum_of_slacks(self, multipliers: [Integer]) -> WeightedSum {
 
   WeightedSum { terms }
 }
+
+// A sum that limits `times` times a group's size.
+pub data Optimum { sum: WeightedSum, times: Integer }
+
+// Moves from a settled audience to one where `sign` times the group's size is greatest, by the
+// primal simplex method. The counts have to limit that size.
+pub fn Tableau.maximize(edit self, sign: Int, group: Group) -> Optimum {
+  @cost = @row_for(zero, -sign, group)
+  var pivots = 0
+  while @improving_column(pivots < @greedy_pivots) is some(column) {
+    row = @blocking_row(column) else panic("the counts limit the group")
+    @pivot(row, column)
+    pivots += 1
+  }
+
+  Optimum { sum: @sum_of_slacks(@multipliers(@cost, 1)), times: @cost.divisor.mul_int(sign) }
+}
+
+// Finds a column whose variable lowers the cost as it grows.
+fn Tableau.improving_column(self, is_greedy: Bool) -> Size? {
+  var best: Candidate? = none
+  for position, variable in @column_variables {
+    if @cost.sign(position) < 0 and not @is_fixed(variable) {
+      score = urgency(ratio(@cost.numerator(position), @cost.divisor), is_greedy)
+      keep_best(edit best, Candidate { position, variable, score })
+    }
+  }
+
+  best?.position
+}
+
+// Finds the row that first stops a column's variable from growing.
+fn Tableau.blocking_row(self, column: Size) -> Size? {
+  var best: Candidate? = none
+  for position, variable in @row_variables {
+    row = @rows[position]
+    if row.sign(column) < 0 or (row.sign(column) > 0 and @is_fixed(variable)) {
+      score = ratio(row.numerator(@constant_column()), row.numerator(column))
+      keep_best(edit best, Candidate { position, variable, score })
+    }
+  }
+
+  best?.position
+}

@@ -1,5 +1,5 @@
 import ./facts { Example }
-import ./samples { Drawn, count, drawn_facts, example, group, two_channels }
+import ./samples { Drawn, count, drawn_facts, drawn_group, example, group, two_channels }
 
 // The current audience and its facts, both multiplied by the determinant to clear the fractions.
 fn Tableau.scaled(self) -> (Example, Facts) {
@@ -34,4 +34,20 @@ test "settling gives an audience that fits, or a sum that rules all of them out"
     (people, scaled_facts) = tableau.scaled()
     expect people.fits(scaled_facts)
   }
+}
+
+// The sum shows that no audience goes further, and the audience that no sum is tighter.
+test "the optimum's sum and its audience meet" (drawn: List<Drawn>, members: u8) {
+  facts = drawn_facts(drawn + [Drawn { members: members | 0x0f, relation: :at_most, people: 4 }])
+  var tableau = Tableau.new(facts, [1; 8], greedy_pivots: each(0, 2, 5_000))
+  if tableau.settle() is not none { return }
+
+  sign = each(-1, 1)
+  asked = drawn_group(members)
+  Optimum { sum, times } = tableau.maximize(sign, asked)
+  expect times.sign() == sign and sum.limits(facts, asked, times)
+
+  (people, scaled_facts) = tableau.scaled()
+  expect people.fits(scaled_facts)
+  expect people.size_of(asked).mul(times) == sum.total().mul(tableau.determinant)
 }

@@ -1,0 +1,84 @@
+// The fewest and the most people that a group can have, each with the sum that proves it.
+import big { Integer }
+import ./facts { Audience, Facts, Group, zero }
+import ./simplex { Optimum, Tableau }
+import ./sums { WeightedSum }
+
+pub table Side | sign: Int {
+  lower        | -1
+  upper        | 1
+}
+
+// The exact bound is the sum's total over `times`, and `people` is that rounded inward.
+pub data Bound { people: Integer, sum: WeightedSum, times: Integer }
+
+// No audience that fits the facts is outside the bound.
+pub spec fn Bound.holds(self, facts: Facts, group: Group, side: Side) -> Bool {
+  every audience: Audience {
+    if audience.fits(facts) {
+      match side {
+        :lower => audience.size_of(group) >= @people.value()
+        :upper => audience.size_of(group) <= @people.value()
+      }
+    }
+  }
+}
+
+// The sum is a proof, and the bound is the nearest whole number on the inside of it.
+pub spec fn Bound.follows_from_its_sum(self, facts: Facts, group: Group, side: Side) -> Bool {
+  times = @times.value()
+  people = @people.value()
+  @sum.covers(facts, group, times) and match side {
+    :lower => times < 0 and times * people <= @sum.value() < times * (people - 1)
+    :upper => times > 0 and times * people <= @sum.value() < times * (people + 1)
+  }
+}
+
+// Checks the solver's sum, and rounds it. Returns none if it doesn't bound this side of the group.
+fn checked_bound(facts: Facts, group: Group, side: Side, optimum: Optimum) -> Bound? {
+  claim if result is some(bound) { bound.holds(facts, group, side) }
+  claim if result is some(bound) { bound.follows_from_its_sum(facts, group, side) }
+
+  divisor = optimum.times.mul_int(side.sign)
+  if divisor.compare(zero) <= 0 { return none }
+  if not optimum.sum.limits(facts, group, optimum.times) { return none }
+
+  division = try optimum.sum.total().div_rem_floor(divisor)
+  Bound { people: division.quotient.mul_int(side.sign), sum: optimum.sum, times: optimum.times }
+}
+
+// `settled` is a tableau of the facts. An upper bound needs a group with no uncapped combination.
+pub fn find_bound(facts: Facts, take settled: Tableau, group: Group, side: Side) -> Bound {
+  claim result.holds(facts, group, side)
+  claim result.follows_from_its_sum(facts, group, side)
+
+  optimum = settled.maximize(side.sign, group)
+  checked_bound(facts, group, side, optimum) else panic("the solver's sum proves its bound")
+}
+
+// The combination is in the group, and adding people to it can't break any count.
+pub spec fn is_uncapped(facts: Facts, group: Group, combination: Int) -> Bool {
+  0 <= combination < facts.combinations
+    and group.includes(combination)
+    and every count in facts.counts {
+      count.relation is :at_least or not count.group.includes(combination)
+    }
+}
+
+// Finds a combination that leaves the group with no upper bound.
+pub fn uncapped_combination(facts: Facts, group: Group) -> Size? {
+  claim match result {
+    some(combination) => is_uncapped(facts, group, combination)
+    none => every combination in 0..facts.combinations {
+      not is_uncapped(facts, group, combination)
+    }
+  }
+
+  for combination in 0..facts.combinations {
+    is_capped =
+      facts.counts.any(count => count.relation is not :at_least and count.group.has(combination))
+    if group.has(combination) and not is_capped { return combination }
+  }
+
+  none
+}
