@@ -95,3 +95,11 @@ pub fn Example.fits(self, facts: Facts) -> Bool {
     and @people.all(people => people.compare(zero) >= 0)
     and facts.counts.all(count => @meets(count))
 }
+
+// Returns the facts with one more count, which is supposed and not given.
+pub fn Facts.assuming(self, count: Count) -> Facts { Facts { ..self, counts: @counts + [count] } }
+
+// No audience of whole people fits.
+pub spec fn Facts.is_impossible(self) -> Bool {
+  every audience: Audience { not audience.fits(self) }
+}

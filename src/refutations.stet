@@ -1,0 +1,44 @@
+// Arguments that no audience of whole people fits some facts, and the check of one.
+import big { Integer }
+import ./facts { Audience, Count, Facts, Group, zero }
+import ./sums { WeightedSum }
+
+// Two cases that leave out only fractions: the group has at most `people`, or at least one more.
+pub data Split { group: Group, people: Integer }
+
+pub fn Split.low_case(self) -> Count {
+  Count { group: @group, relation: :at_most, people: @people }
+}
+
+pub fn Split.high_case(self) -> Count {
+  Count { group: @group, relation: :at_least, people: @people.add_int(1) }
+}
+
+pub type Refutation =
+  | by_sum(WeightedSum)  // It counts nobody fewer than 0 times, and yet its total is negative.
+  | by_cases(split: Split, low: Refutation, high: Refutation)
+
+pub fn Refutation.refutes(self, facts: Facts) -> Bool {
+  claim if result { facts.is_impossible() }
+
+  match self {
+    :by_sum(sum) => sum.limits(facts, Group { members: [] }, zero) and sum.total().compare(zero) < 0
+    :by_cases(split, low, high) => {
+      low_facts = facts.assuming(split.low_case())
+      high_facts = facts.assuming(split.high_case())
+      prove every audience: Audience {
+        if audience.fits(facts) { audience.fits(low_facts) or audience.fits(high_facts) }
+      }
+
+      low.refutes(low_facts) and high.refutes(high_facts)
+    }
+  }
+}
+
+// Says whether the argument depends on a count.
+pub fn Refutation.relies_on(self, count: Count) -> Bool {
+  match self {
+    :by_sum(sum) => sum.terms.any(term => term.count == count)
+    :by_cases(_, low, high) => low.relies_on(count) or high.relies_on(count)
+  }
+}

@@ -1,0 +1,34 @@
+import ./samples { count, group, triangle }
+import ./sums { Term }
+
+fn by_sum(counts: [Count], weights: [Int]) -> Refutation {
+  terms = List.filled_by(counts.size, at => Term {
+    weight: Integer.from_int(weights[at]),
+    count: counts[at],
+  })
+
+  :by_sum(WeightedSum { terms })
+}
+
+test "an overlap that's larger than its channel is refuted, and one that's as large isn't" {
+  overlap = each(10, 11)
+  facts = Facts {
+    combinations: 4,
+    counts: [count([1, 3], :exactly, 10), count([3], :exactly, overlap)],
+  }
+
+  refutation = by_sum(facts.counts, [1, -1])
+  expect refutation.refutes(facts) == (overlap == 11)
+  expect refutation.relies_on(facts.counts[1]) and not refutation.relies_on(count([2], :exactly, 1))
+}
+
+test "half people are refuted only by both cases" {
+  facts = triangle(:exactly, 1)
+  split = Split { group: group([1]), people: zero }
+  low = by_sum(facts.counts + [split.low_case()], [-1, 1, -1, 2])
+  high = by_sum(facts.counts + [split.high_case()], [1, -1, 1, -2])
+  expect Refutation.by_cases(split, low, high).refutes(facts)
+  expect not Refutation.by_cases(split, low, low).refutes(facts)
+  expect not Refutation.by_cases(split, high, high).refutes(facts)
+  expect not low.refutes(facts)
+}
