@@ -27,6 +27,14 @@ fn Fraction.compare(self, other: Fraction) -> Int {
   @numerator.mul(other.denominator).compare(other.numerator.mul(@denominator))
 }
 
+fn Fraction.divided(self) -> big.Division {
+  @numerator.div_rem_floor(@denominator) else panic("a denominator is above zero")
+}
+
+pub fn Fraction.floor(self) -> Integer { @divided().quotient }
+
+pub fn Fraction.is_whole(self) -> Bool { @divided().remainder.is_zero() }
+
 // Starts from an empty audience. `costs` has a price for one person in each combination.
 pub fn Tableau.new(facts: Facts, costs: [Int], greedy_pivots: Size = 5_000) -> Tableau {
   require costs.size == facts.combinations, costs.all(cost => cost >= 0)

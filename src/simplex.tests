@@ -3,11 +3,8 @@ import ./samples { Drawn, count, drawn_facts, drawn_group, example, group, two_c
 
 // The current audience and its facts, both multiplied by the determinant to clear the fractions.
 fn Tableau.scaled(self) -> (Example, Facts) {
-  people = @people().map(each => {
-    (each.numerator.mul(@determinant).div_rem_floor(each.denominator)
-      else panic("no divisor")).quotient
-  })
-
+  people =
+    @people().map(each => Fraction { ..each, numerator: each.numerator.mul(@determinant) }.floor())
   counts = @facts.counts.map(each => Count { ..each, people: each.people.mul(@determinant) })
   (Example { people }, Facts { ..@facts, counts })
 }

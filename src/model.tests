@@ -1,0 +1,44 @@
+// A slow model for three channels, which lists every audience. It calls none of the program's code.
+import ./samples { Drawn }
+
+const most_people = 4
+
+// Adds the count that keeps the list of audiences finite.
+pub fn capped(drawn: [Drawn]) -> List<Drawn> {
+  drawn + [Drawn { members: 0xff, relation: :at_most, people: most_people }]
+}
+
+pub fn size_in(audience: [Int], members: u8) -> Int {
+  var size = 0
+  for combination, people in audience {
+    if (Int(members) >> combination) & 1 == 1 { size += people }
+  }
+
+  size
+}
+
+pub fn fits_all(audience: [Int], drawn: [Drawn]) -> Bool {
+  drawn.all(count => match count.relation {
+    :exactly => size_in(audience, count.members) == count.people
+    :at_most => size_in(audience, count.members) <= count.people
+    :at_least => size_in(audience, count.members) >= count.people
+  })
+}
+
+fn small_audiences() -> List<List<Int>> {
+  var audiences: List<List<Int>> = [[]]
+  for _ in 0..8 {
+    audiences = audiences.flat_map(
+      start => List.filled_by(most_people - start.sum() + 1, people => start + [people])
+    )
+  }
+
+  audiences
+}
+
+const all_audiences: List<List<Int>> = small_audiences()
+
+// Lists the audiences that fit some capped counts.
+pub fn fitting(drawn: [Drawn]) -> List<List<Int>> {
+  all_audiences.filter(audience => fits_all(audience, drawn))
+}

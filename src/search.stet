@@ -1,0 +1,82 @@
+// Looks for an audience of whole people, by branch and bound.
+//
+// A search that begins badly can wander for a long time, while most others end in a few steps. So
+// this makes several short attempts, each with its own random prices and order of cases. The seed
+// is fixed, so the same facts always give the same result.
+import random
+import ./facts { Example, Facts, Group, zero }
+import ./refutations { Refutation, Split }
+import ./simplex { Fraction, Tableau }
+
+// How many times each attempt may split into cases.
+const attempt_splits: List<Size> = [40, 40, 40, 40, 80, 80, 160, 640]
+
+// Each level holds a tableau, and attempts that go this deep seldom end.
+const max_split_depth = 100
+
+pub type Finding = found(Example) | refuted(Refutation) | undecided
+
+pub fn find_audience(facts: Facts) -> Finding {
+  claim if result is :found(example) { example.audience().fits(facts) }
+  claim if result is :refuted(_) { facts.is_impossible() }
+
+  finding = propose(facts)
+  is_right = match finding {
+    :found(example) => example.fits(facts)
+    :refuted(refutation) => refutation.refutes(facts)
+    :undecided => true
+  }
+
+  if not is_right { panic("what the search finds passes its check") }
+  finding
+}
+
+fn propose(facts: Facts) -> Finding {
+  var rng = random.new(1)
+  for splits in attempt_splits {
+    costs = List.filled_by(facts.combinations, _ => 1 + rng.below(1000))
+    var attempt = Attempt { facts, splits_left: splits }
+    finding = attempt.explore(Tableau.new(facts, costs), 0, edit rng)
+    if finding is not :undecided { return finding }
+  }
+
+  :undecided
+}
+
+type Attempt { facts: read Facts, splits_left: Size }
+
+fn Attempt.explore(edit self, take tableau: Tableau, depth: Int, edit rng: random.Rng) -> Finding {
+  if tableau.settle() is some(sum) { return :refuted(:by_sum(sum)) }
+
+  people = tableau.people()
+  fractional = List<Size>.filled_by(people.size, at => at).filter(at => not people[at].is_whole())
+  combination =
+    rng.choice(fractional) else return :found(Example { people: people.map(each => each.floor()) })
+  if @splits_left == 0 or depth == max_split_depth { return :undecided }
+  @splits_left -= 1
+
+  // The high case goes first. It places people for good, so it comes to an end much sooner.
+  split = Split { group: lookalikes(@facts, combination), people: people[combination].floor() }
+  var high_tableau = copy tableau
+  high_tableau.add(split.high_case())
+  high = match @explore(high_tableau, depth + 1, edit rng) {
+    :refuted(refutation) => refutation
+    :found(example) => return :found(example)
+    :undecided => return :undecided
+  }
+
+  tableau.add(split.low_case())
+  match @explore(tableau, depth + 1, edit rng) {
+    :refuted(low) => :refuted(:by_cases(split, low, high))
+    :found(example) => :found(example)
+    :undecided => :undecided
+  }
+}
+
+// Returns the combinations that no count tells apart from this one. If they weren't split together,
+// a fraction would just move from one of them to the next.
+fn lookalikes(facts: Facts, combination: Size) -> Group {
+  Group.of(facts.combinations, other => {
+    facts.counts.all(count => count.group.has(other) == count.group.has(combination))
+  })
+}

@@ -1,0 +1,27 @@
+import ./model
+import ./samples { Drawn, count, drawn_facts, triangle }
+
+test "three pairs of an even size have an audience, and of an odd size have none" {
+  expect find_audience(triangle(:exactly, 1_000_000)) is :found(_)
+  expect find_audience(triangle(:exactly, 1_000_001)) is :refuted(:by_cases(_, _, _))
+}
+
+test "a fraction can't hide among combinations that look alike" {
+  pairs: List<List<Int>> = [[1, 2, 3, 4], [3, 4, 5, 6], [1, 2, 5, 6]]
+  facts = Facts { combinations: 8, counts: pairs.map(pair => count(pair, :exactly, 1_000_001)) }
+  expect find_audience(facts) is :refuted(_)
+}
+
+test "the cheapest audience may have fractions where another doesn't" {
+  expect find_audience(triangle(:at_least, 1_000_001)) is :found(_)
+}
+
+test "an audience is found just if the model has one" (drawn: List<Drawn>) {
+  counts = model.capped(drawn)
+  finding = find_audience(drawn_facts(counts))
+  if model.fitting(counts).is_empty() {
+    expect finding is :refuted(_)
+  } else {
+    expect finding is :found(_)
+  }
+}
