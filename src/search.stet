@@ -4,7 +4,7 @@
 // this makes several short attempts, each with its own random prices and order of cases. The seed
 // is fixed, so the same facts always give the same result.
 import random
-import ./facts { Example, Facts, Group, zero }
+import ./facts { Count, Example, Facts, Group, zero }
 import ./refutations { Refutation, Split }
 import ./simplex { Fraction, Tableau }
 
@@ -16,11 +16,13 @@ const max_split_depth = 100
 
 pub type Finding = found(Example) | refuted(Refutation) | undecided
 
-pub fn find_audience(facts: Facts) -> Finding {
+// `suspects` are groups that the counts may trap between two whole numbers. Splitting on single
+// combinations can take a step for each person to find that out.
+pub fn find_audience(facts: Facts, suspects: [Group] = []) -> Finding {
   claim if result is :found(example) { example.audience().fits(facts) }
   claim if result is :refuted(_) { facts.is_impossible() }
 
-  finding = propose(facts)
+  finding = propose(facts, suspects)
   is_right = match finding {
     :found(example) => example.fits(facts)
     :refuted(refutation) => refutation.refutes(facts)
@@ -31,16 +33,41 @@ pub fn find_audience(facts: Facts) -> Finding {
   finding
 }
 
-fn propose(facts: Facts) -> Finding {
+fn propose(facts: Facts, suspects: [Group]) -> Finding {
   var rng = random.new(1)
-  for splits in attempt_splits {
+  for tried, splits in attempt_splits {
     costs = List.filled_by(facts.combinations, _ => 1 + rng.below(1000))
     var attempt = Attempt { facts, splits_left: splits }
-    finding = attempt.explore(Tableau.new(facts, costs), 0, edit rng)
+    var tableau = Tableau.new(facts, costs)
+    if tableau.settle() is some(sum) { return :refuted(:by_sum(sum)) }
+
+    finding = attempt.explore(copy tableau, 0, edit rng)
     if finding is not :undecided { return finding }
+
+    // The suspects don't depend on luck, so once is enough.
+    if tried > 0 { continue }
+    for group in suspects {
+      if trap(tableau, group) is some(refutation) { return :refuted(refutation) }
+    }
   }
 
   :undecided
+}
+
+// Refutes a settled tableau's facts if they leave the group no whole size.
+fn trap(settled: Tableau, group: Group) -> Refutation? {
+  size = settled.size_of(group)
+  if size.is_whole() { return none }
+
+  split = Split { group, people: size.floor() }
+  low = try contradiction_with(settled, split.low_case())
+  high = try contradiction_with(settled, split.high_case())
+  Refutation.by_cases(split, low, high)
+}
+
+fn contradiction_with(take tableau: Tableau, count: Count) -> Refutation? {
+  tableau.add(count)
+  Refutation.by_sum(try tableau.settle())
 }
 
 type Attempt { facts: read Facts, splits_left: Size }

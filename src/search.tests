@@ -1,5 +1,5 @@
 import ./model
-import ./samples { Drawn, count, drawn_facts, triangle }
+import ./samples { Drawn, count, drawn_facts, group, triangle }
 
 test "three pairs of an even size have an audience, and of an odd size have none" {
   expect find_audience(triangle(:exactly, 1_000_000)) is :found(_)
@@ -24,4 +24,21 @@ test "an audience is found just if the model has one" (drawn: List<Drawn>) {
   } else {
     expect finding is :found(_)
   }
+}
+
+// The totals count those who saw two channels twice, which leaves half a person among them.
+test "a suspect shows a contradiction that the search alone gives up on" {
+  facts = Facts {
+    combinations: 8,
+    counts: [
+      count([1, 3, 5, 7], :exactly, 1_000_000),
+      count([2, 3, 6, 7], :exactly, 1_000_000),
+      count([4, 5, 6, 7], :exactly, 1_000_000),
+      count([1, 2, 4], :exactly, 1_000_001),
+      count([7], :exactly, 0),
+    ],
+  }
+
+  expect find_audience(facts) is :undecided
+  expect find_audience(facts, [group([1, 3]), group([3, 5, 6])]) is :refuted(_)
 }

@@ -105,6 +105,12 @@ pub fn Tableau.people(self) -> List<Fraction> {
   people
 }
 
+// Returns a group's size in the current audience.
+pub fn Tableau.size_of(self, group: Group) -> Fraction {
+  row = @row_for(zero, 1, group)
+  Fraction { numerator: row.numerator(@constant_column()), denominator: row.divisor }
+}
+
 fn Tableau.pivot(edit self, row: Size, column: Size) {
   solved = @rows[row].over(@determinant).solved_for(column)
   for at in 0..@rows.size {
