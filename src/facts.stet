@@ -4,6 +4,7 @@
 // each channel, so 0 stands for the people who saw nothing.
 import big { Integer }
 
+pub const max_channels = 8
 pub const zero: Integer = Integer.from_int(0)
 
 // The people who saw any one of some combinations. The name is how the user wrote it.
@@ -11,6 +12,16 @@ pub data Group { members: List<Bool>, name: Text = "" }
 
 pub fn Group.of(combinations: Size, is_member: fn(Size) -> Bool) -> Group {
   Group { members: List.filled_by(combinations, is_member) }
+}
+
+// The people who saw all of a combination's channels, and perhaps others too.
+pub fn Group.overlap(combinations: Size, channels: Size) -> Group {
+  Group.of(combinations, combination => combination & channels == channels)
+}
+
+// The people who saw from `fewest` to `most` channels.
+pub fn Group.frequency(combinations: Size, fewest: Int, most: Int) -> Group {
+  Group.of(combinations, combination => fewest <= u64(combination).count_ones() <= most)
 }
 
 pub spec fn Group.includes(self, combination: Int) -> Bool {

@@ -1,0 +1,75 @@
+import ./model
+import ./samples { Drawn, count, drawn_facts, drawn_group, group }
+
+fn Extreme.example_size(self, question: Group) -> Int? {
+  match @witness {
+    :attaining(example) | :nearest(example) => example.size_of(question).to_int()
+    :missing => none
+  }
+}
+
+test "the bounds hold for the model's audiences, and the examples are its extremes" (
+  drawn: List<Drawn>,
+  members: u8,
+) {
+  // Many counts nearly always contradict each other, so keep each one that leaves an audience.
+  var counts = model.capped([])
+  for each in drawn {
+    if not model.fitting(counts + [each]).is_empty() { counts.push(each) }
+  }
+
+  sizes = model.fitting(counts).map(audience => model.size_in(audience, members))
+  question = drawn_group(members)
+  :answered([Answer { fewest, most: :limited(most), .. }], true) = analyze(drawn_facts(counts), [
+    question,
+  ]) else {
+    panic("the counts have an audience, and a cap")
+  }
+
+  expect sizes.all(size => fewest.bound.people.compare(Integer.from_int(size)) <= 0)
+  expect sizes.all(size => most.bound.people.compare(Integer.from_int(size)) >= 0)
+  expect fewest.example_size(question) == sizes.min() and most.example_size(question) == sizes.max()
+  expect (fewest.witness is :attaining(_)) == (fewest.bound.people.to_int() == sizes.min())
+  expect (most.witness is :attaining(_)) == (most.bound.people.to_int() == sizes.max())
+}
+
+// Combination 7 can only be empty if 1, 2 and 4 have half a person each.
+test "a whole bound that only fractions reach isn't attainable" {
+  counts = [
+    count([1, 2, 7], :exactly, 1),
+    count([2, 4, 7], :exactly, 1),
+    count([1, 4, 7], :exactly, 1),
+  ]
+  :answered([answer], true) = analyze(Facts { combinations: 8, counts: copy counts }, [
+    group([7]),
+  ]) else {
+    panic("one person in combination 7 fits")
+  }
+
+  expect answer.fewest.bound.people.is_zero()
+  expect answer.fewest.witness is :nearest(_) and answer.fewest.example_size(group([7])) == 1
+}
+
+test "a question whose rounded bounds would cross shows a contradiction" {
+  facts = Facts {
+    combinations: 8,
+    counts: [
+      count([0, 3, 5, 7], :exactly, 1_000_000),
+      count([2, 3, 1, 7], :exactly, 1_000_000),
+      count([4, 5, 1, 7], :exactly, 1_000_000),
+      count([0, 2, 4], :exactly, 1_000_001),
+      count([7], :exactly, 0),
+    ],
+  }
+
+  expect analyze(facts, [group([1, 3, 5])]) is :contradictory(_)
+}
+
+test "with no counts, a group has from nobody up" {
+  :answered([answer], true) = analyze(Facts { combinations: 2, counts: [] }, [group([1])]) else {
+    panic("the empty audience fits")
+  }
+
+  expect answer.fewest.bound.people.is_zero() and answer.fewest.witness is :attaining(_)
+  expect answer.most == :unlimited(1)
+}
