@@ -52,8 +52,9 @@ pub fn Row.substitute(edit self, column: Size, solved: Row) {
   @divisor = solved.divisor
 }
 
-fn divide_exactly(number: Integer, divisor: Integer) -> Integer {
-  division = number.div_rem_truncated(divisor) else panic("a basis has no determinant of 0")
-  if not division.remainder.is_zero() { panic("a tableau's divisions leave no remainder") }
+// Divides by one of the number's factors.
+pub fn divide_exactly(number: Integer, divisor: Integer) -> Integer {
+  division = number.div_rem_truncated(divisor) else panic("a factor isn't 0")
+  if not division.remainder.is_zero() { panic("a factor leaves no remainder") }
   division.quotient
 }

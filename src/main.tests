@@ -1,0 +1,161 @@
+// These tests run the real main on a simulated machine.
+import server/scenarios { CommandResult, run_command, start_command }
+
+const two_channels = "channels: email, webinar\nemail = 1,200\nwebinar = 300\n"
+
+fn with_tool(scene: fn()) {
+  scenarios.run(main, autostart: false, files: [("in", two_channels)], scene)
+}
+
+// Each two of three separate groups have `people` between them.
+fn triangle(relation: Str, people: Int) -> Text {
+  """
+    channels: a, b, c
+    at least 2 channels = 0
+    a or b {relation} {people}
+    b or c {relation} {people}
+    a or c {relation} {people}
+    """
+}
+
+test "each bound has its sum and its example" with scenarios {
+  stdout = """
+    reached: at least 1,200, at most 1,500
+    no email: at least 0, with no upper bound
+
+    == reached ==
+    At least 1,200, by this sum:
+      +1 x  1,200  line 2: email = 1,200
+      = 1,200
+    Attainable, as in this audience:
+      900  only email
+      300  only email and webinar
+
+    At most 1,500, by this sum:
+      +1 x  1,200  line 2: email = 1,200
+      +1 x    300  line 3: webinar = 300
+      = 1,500
+    Attainable, as in this audience:
+      1,200  only email
+        300  only webinar
+
+    == no email ==
+    At least 0, whatever the counts (the empty sum).
+    Attainable, as in this audience:
+      900  only email
+      300  only email and webinar
+
+    No upper bound, since no count limits "not reached".
+
+    """
+  with_tool(() => {
+    expect run_command("in --ask 'no email'") == CommandResult { stdout }
+    expect run_command(each("", "-"), input: two_channels + "? no email")
+      == CommandResult { stdout }
+  })
+}
+
+test "a fractional bound is rounded inward" with scenarios {
+  with_tool(() => {
+    most = run_command("", input: triangle("<=", 3)).stdout
+    expect most.starts_with("reached: at least 0, at most 4\n")
+    expect most.contains("  +1/2 x  3  line 3: a or b <= 3\n")
+    expect most.contains("  = 9/2, which rounds down to 4\nAttainable")
+    expect most.contains("  nobody at all\n")
+
+    fewest = run_command("", input: triangle(">=", 3)).stdout
+    expect fewest.starts_with("reached: at least 5, with no upper bound\n")
+    expect fewest.contains("  = 9/2, which rounds up to 5\nAttainable")
+  })
+}
+
+test "a bound that takes half people isn't called attainable" with scenarios {
+  input = "channels: a, b, c\nexactly 2 channels = 0\na or b = 1\nb or c = 1\na or c = 1"
+  with_tool(() => {
+    stdout = run_command("--ask 'a and b'", input: input).stdout
+    expect stdout.contains("\na and b: at least 0 (unconfirmed), at most 1\n")
+    expect stdout.contains(
+      "Unconfirmed. The nearest audience that was found has 1:\n  1  only a and b and c\n"
+    )
+  })
+}
+
+test "contradictions are named, and nothing is answered" with scenarios {
+  by_sum = """
+    The counts contradict each other, so no question is answered.
+
+    No audience fits:
+      line 3: webinar = 300
+      line 4: email and webinar >= 301
+    For any audience, this sum would be 0 or more:
+      +1 x  300  line 3: webinar = 300
+      -1 x  301  line 4: email and webinar >= 301
+      = -1
+
+    """
+  by_cases = """
+    The counts contradict each other, so no question is answered.
+
+    No audience fits:
+      line 2: at least 2 channels = 0
+      line 3: a or b = 7
+      line 4: b or c = 7
+      line 5: a or c = 7
+    Fractions of people could, but whole people can't.
+
+    """
+  with_tool(() => {
+    expect run_command("", input: two_channels + "email and webinar >= 301\n? email")
+      == CommandResult { exit_code: 1, stdout: by_sum }
+    expect run_command("", input: triangle("=", 7))
+      == CommandResult { exit_code: 1, stdout: by_cases }
+  })
+}
+
+// No whole audience fits, but the group that's trapped between two numbers isn't a suspect.
+test "a search that gives up says so, and calls nothing attainable" with scenarios {
+  input = """
+    channels: a, b, c, d
+    a and no d = 1,000,000
+    b and no d = 1,000,000
+    c and no d = 1,000,000
+    exactly 1 channel and no d = 1,000,001
+    only a and b and c = 0
+    """
+  with_tool(() => {
+    result = run_command("", input: input)
+    expect result.exit_code == 0 and result.stdout.starts_with("Fractions of people can fit")
+    expect result.stdout.contains(
+      "\nreached: at least 2,000,001 (unconfirmed), with no upper bound\n"
+    )
+    expect result.stdout.contains("Unconfirmed. No audience of whole people was found.\n")
+    expect not result.stdout.contains("Attainable")
+  })
+}
+
+test "input that can't be read is refused" with scenarios {
+  refusal = """
+    reach: line 4: "radio" isn't one of the channels: email, webinar
+
+    """
+  with_tool(() => {
+    expect run_command("", input: two_channels + "radio = 5")
+      == CommandResult { exit_code: 2, stderr: refusal }
+    expect run_command("in --ask not")
+      == CommandResult { exit_code: 2, stderr: "reach: --ask: expected a channel at the end\n" }
+    expect run_command("x")
+      == CommandResult { exit_code: 2, stderr: "reach: \"x\": no such file or folder\n" }
+
+    scenarios.write_file("latin", [u8(0xe9)])
+    expect run_command("latin")
+      == CommandResult { exit_code: 2, stderr: "reach: the input isn't UTF-8 text\n" }
+  })
+}
+
+test "lost output has its own exit code" with scenarios {
+  with_tool(() => {
+    process = start_command("in")
+    process.close_output()
+    expect process.wait_for_exit(1m) == 3
+  })
+}

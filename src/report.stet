@@ -1,0 +1,148 @@
+// Words the results for a reader.
+import big { Integer }
+import unicode
+import ./analysis { Answer, Extreme }
+import ./bounds { Side }
+import ./contradictions { Contradiction }
+import ./facts { Count, Example, Group }
+import ./phrases { Channels }
+import ./rows { divide_exactly }
+import ./sums { WeightedSum }
+
+const undecided_warning = """
+  Fractions of people can fit these counts, but the search for whole people who do gave up.
+  The counts may contradict each other. If they don't, these bounds hold.
+  """
+
+// A summary of all the answers, and then the evidence for each.
+pub fn of_answers(channels: Channels, answers: [Answer], has_audience: Bool) -> Text {
+  var text = if has_audience { "" } else { "{undecided_warning}\n\n" }
+  for answer in answers { text.add("{answer.question.name}: {summary(answer)}\n") }
+
+  for answer in answers {
+    text.add("\n== {answer.question.name} ==\n")
+    text.add(evidence(channels, answer.question, :lower, answer.fewest))
+    text.add("\n")
+    text.add(match answer.most {
+      :limited(most) => evidence(channels, answer.question, :upper, most)
+      :unlimited(combination) =>
+        "No upper bound, since no count limits \"{channels.describe(combination)}\".\n"
+    })
+  }
+
+  text
+}
+
+fn summary(answer: Answer) -> Text {
+  most = match answer.most {
+    :limited(extreme) => "at most {headline(extreme)}"
+    :unlimited(_) => "with no upper bound"
+  }
+
+  "at least {headline(answer.fewest)}, {most}"
+}
+
+fn headline(extreme: Extreme) -> Text {
+  people = number(extreme.bound.people)
+  if extreme.witness is :attaining(_) { people } else { "{people} (unconfirmed)" }
+}
+
+fn evidence(channels: Channels, question: Group, side: Side, extreme: Extreme) -> Text {
+  (limit, direction) = match side {
+    :lower => ("At least", "up")
+    :upper => ("At most", "down")
+  }
+
+  bound = extreme.bound
+  people = number(bound.people)
+  exact = fraction(bound.sum.total(), bound.times)
+  rounding = if exact == people { "" } else { ", which rounds {direction} to {people}" }
+  argument = if bound.sum.terms.is_empty() {
+    "{limit} {people}, whatever the counts (the empty sum).\n"
+  } else {
+    "{limit} {people}, by this sum:\n{terms(bound.sum, bound.times)}  = {exact}{rounding}\n"
+  }
+
+  argument + match extreme.witness {
+    :attaining(example) => "Attainable, as in this audience:\n{audience(channels, example)}"
+    :nearest(example) => {
+      size = number(example.size_of(question))
+      "Unconfirmed. The nearest audience that was found has {size}:\n{audience(channels, example)}"
+    }
+    :missing => "Unconfirmed. No audience of whole people was found.\n"
+  }
+}
+
+fn audience(channels: Channels, example: Example) -> Text {
+  var rows = List<List<Text>>()
+  for combination, people in example.people {
+    if not people.is_zero() { rows.push([number(people), channels.describe(combination)]) }
+  }
+
+  if rows.is_empty() {
+    "  nobody at all\n"
+  } else {
+    indented(unicode.format_table(rows, [:right, :left]))
+  }
+}
+
+pub fn of_contradictions(found: [Contradiction]) -> Text {
+  var text = "The counts contradict each other, so no question is answered.\n"
+  for contradiction in found {
+    text.add("\nNo audience fits:\n")
+    for count in contradiction.named.counts { text.add("  {source(count)}: {statement(count)}\n") }
+
+    match contradiction.refutation {
+      :by_sum(sum) => {
+        common = common_factor(sum)
+        text.add("For any audience, this sum would be 0 or more:\n{terms(sum, common)}")
+        text.add("  = {fraction(sum.total(), common)}\n")
+      }
+      :by_cases(_, _, _) => text.add("Fractions of people could, but whole people can't.\n")
+    }
+  }
+
+  text
+}
+
+fn common_factor(sum: WeightedSum) -> Integer {
+  var common = big.Nat.zero()
+  for term in sum.terms { common = common.gcd(term.weight.magnitude) }
+  common.to_integer()
+}
+
+// Lists a sum's terms, with each weight divided by `divisor`.
+fn terms(sum: WeightedSum, divisor: Integer) -> Text {
+  rows = sum.terms.map(term => {
+    weight = fraction(term.weight, divisor)
+    signed = if weight.starts_with("-") { weight } else { "+{weight}" }
+    row: List<Text> = [
+      "{signed} x",
+      number(term.count.people),
+      "{source(term.count)}: {statement(term.count)}",
+    ]
+    row
+  })
+
+  indented(unicode.format_table(rows, [:right, :right, :left]))
+}
+
+fn source(count: Count) -> Text {
+  "line {count.line else panic("only given counts are shown")}"
+}
+
+fn statement(count: Count) -> Text {
+  "{count.group.name} {count.relation.symbol} {number(count.people)}"
+}
+
+fn number(people: Integer) -> Text { people.decimal().with_commas() }
+
+// Writes a fraction in its lowest terms, and a whole number without a denominator.
+fn fraction(numerator: Integer, denominator: Integer) -> Text {
+  common = numerator.magnitude.gcd(denominator.magnitude).to_integer().mul_int(denominator.sign())
+  top = number(divide_exactly(numerator, common))
+  bottom = number(divide_exactly(denominator, common))
+  if bottom == "1" { top } else { "{top}/{bottom}" }
+}
+
+fn indented(text: Str) -> Text { text.lines().map(line => "  {line}\n").join("") }
