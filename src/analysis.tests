@@ -58,7 +58,7 @@ test "a question whose rounded bounds would cross shows a contradiction" {
       count([2, 3, 1, 7], :exactly, 1_000_000),
       count([4, 5, 1, 7], :exactly, 1_000_000),
       count([0, 2, 4], :exactly, 1_000_001),
-      count([7], :exactly, 0),
+      count([7], :at_most, 0),
     ],
   }
 

@@ -112,16 +112,28 @@ test "contradictions are named, and nothing is answered" with scenarios {
   })
 }
 
-// No whole audience fits, but the group that's trapped between two numbers isn't a suspect.
+// These leave half a person among those who saw two of a, b and c, if nobody saw all three.
+const odd_counts = """
+  channels: a, b, c, d
+  a and no d = 1,000,000
+  b and no d = 1,000,000
+  c and no d = 1,000,000
+  exactly 1 channel and no d = 1,000,001
+
+  """
+
+test "an odd total that has to be even is a contradiction" with scenarios {
+  with_tool(() => {
+    result = run_command("", input: odd_counts + "only a and b and c = 0")
+    expect result.exit_code == 1
+    expect result.stdout.contains("For whole people, this sum would be a multiple of 2:\n")
+    expect result.stdout.ends_with("line 6: only a and b and c = 0\n  = 4,000,001\n")
+  })
+}
+
+// An inequality has no remainder, and the group that's trapped between two numbers isn't a suspect.
 test "a search that gives up says so, and calls nothing attainable" with scenarios {
-  input = """
-    channels: a, b, c, d
-    a and no d = 1,000,000
-    b and no d = 1,000,000
-    c and no d = 1,000,000
-    exactly 1 channel and no d = 1,000,001
-    only a and b and c = 0
-    """
+  input = odd_counts + "only a and b and c <= 0"
   with_tool(() => {
     result = run_command("", input: input)
     expect result.exit_code == 0 and result.stdout.starts_with("Fractions of people can fit")

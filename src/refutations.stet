@@ -16,6 +16,7 @@ pub fn Split.high_case(self) -> Count {
 
 pub type Refutation =
   | by_sum(WeightedSum)  // It counts nobody fewer than 0 times, and yet its total is negative.
+  | by_remainder(sum: WeightedSum, modulus: Int)
   | by_cases(split: Split, low: Refutation, high: Refutation)
 
 pub fn Refutation.refutes(self, facts: Facts) -> Bool {
@@ -23,6 +24,7 @@ pub fn Refutation.refutes(self, facts: Facts) -> Bool {
 
   match self {
     :by_sum(sum) => sum.limits(facts, Group { members: [] }, zero) and sum.total().compare(zero) < 0
+    :by_remainder(sum, modulus) => sum.leaves_remainder(facts, modulus)
     :by_cases(split, low, high) => {
       low_facts = facts.assuming(split.low_case())
       high_facts = facts.assuming(split.high_case())
@@ -38,7 +40,7 @@ pub fn Refutation.refutes(self, facts: Facts) -> Bool {
 // Says whether the argument depends on a count.
 pub fn Refutation.relies_on(self, count: Count) -> Bool {
   match self {
-    :by_sum(sum) => sum.terms.any(term => term.count == count)
+    :by_sum(sum) | :by_remainder(sum, _) => sum.terms.any(term => term.count == count)
     :by_cases(_, low, high) => low.relies_on(count) or high.relies_on(count)
   }
 }

@@ -98,6 +98,10 @@ pub fn of_contradictions(found: [Contradiction]) -> Text {
         text.add("For any audience, this sum would be 0 or more:\n{terms(sum, common)}")
         text.add("  = {fraction(sum.total(), common)}\n")
       }
+      :by_remainder(sum, modulus) => {
+        text.add("For whole people, this sum would be a multiple of {modulus}:\n")
+        text.add("{terms(sum, Integer.from_int(1))}  = {number(sum.total())}\n")
+      }
       :by_cases(_, _, _) => text.add("Fractions of people could, but whole people can't.\n")
     }
   }

@@ -6,6 +6,7 @@
 import random
 import ./facts { Count, Example, Facts, Group, zero }
 import ./refutations { Refutation, Split }
+import ./remainders
 import ./simplex { Fraction, Tableau }
 
 // How many times each attempt may split into cases.
@@ -44,8 +45,9 @@ fn propose(facts: Facts, suspects: [Group]) -> Finding {
     finding = attempt.explore(copy tableau, 0, edit rng)
     if finding is not :undecided { return finding }
 
-    // The suspects don't depend on luck, so once is enough.
+    // These arguments don't depend on luck, so once is enough.
     if tried > 0 { continue }
+    if remainders.refute(facts) is some(refutation) { return :refuted(refutation) }
     for group in suspects {
       if trap(tableau, group) is some(refutation) { return :refuted(refutation) }
     }

@@ -35,7 +35,7 @@ test "a suspect shows a contradiction that the search alone gives up on" {
       count([2, 3, 6, 7], :exactly, 1_000_000),
       count([4, 5, 6, 7], :exactly, 1_000_000),
       count([1, 2, 4], :exactly, 1_000_001),
-      count([7], :exactly, 0),
+      count([7], :at_most, 0),
     ],
   }
 

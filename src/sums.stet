@@ -153,3 +153,63 @@ proof fn covering_sum_is_a_limit(
     term => term.weight.value() * term.count.people.value(),
   )
 }
+
+spec fn WeightedSum.counts_in_multiples(self, facts: Facts, modulus: Int) -> Bool {
+  modulus > 0
+    and (every term in @terms {
+      facts.counts.has(term.count) and term.count.relation is :exactly
+    })
+    and every at in 0..facts.combinations { @weight_at(at) == modulus * (@weight_at(at) / modulus) }
+}
+
+fn is_multiple(number: Integer, modulus: Int) -> Bool {
+  require modulus > 0
+  claim result == (number.value() == modulus * (number.value() / modulus))
+
+  division = number.div_rem_floor(Integer.from_int(modulus)) else panic("the modulus isn't 0")
+  division.remainder.compare(zero) == 0
+}
+
+// Checks that the sum counts each person a multiple of `modulus` times, and yet its total isn't
+// one.
+pub fn WeightedSum.leaves_remainder(self, facts: Facts, modulus: Int) -> Bool {
+  claim if result { facts.is_impossible() }
+
+  if modulus <= 0 or is_multiple(@total(), modulus) { return false }
+  for term in @terms {
+    if not facts.counts.has(term.count) or term.count.relation is not :exactly { return false }
+  }
+
+  for combination in 0..facts.combinations {
+    if not is_multiple(@times_counted(combination), modulus) { return false }
+  }
+
+  prove every audience: Audience {
+    if audience.fits(facts) { @value() == modulus * (@value() / modulus) }
+  } by {
+    multiples_add_up(self, facts, modulus, audience)
+  }
+
+  true
+}
+
+proof fn multiples_add_up(sum: WeightedSum, facts: Facts, modulus: Int, audience: Audience) {
+  require sum.counts_in_multiples(facts, modulus), audience.fits(facts)
+  claim sum.value() == modulus * (sum.value() / modulus)
+
+  combinations = range_list(0, audience.people.size)
+  by_counts_or_by_people(sum, audience)
+  sum_same(
+    sum.terms,
+    term => term.weight.value() * audience.size_of(term.count.group),
+    term => term.weight.value() * term.count.people.value(),
+  )
+  sum_scaled(
+    combinations,
+    modulus,
+    at => audience.people[at] * (sum.weight_at(at) / modulus),
+    at => audience.people[at] * sum.weight_at(at),
+  )
+  prove sum.value()
+    == modulus * combinations.sum(at => audience.people[at] * (sum.weight_at(at) / modulus))
+}
