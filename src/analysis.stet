@@ -59,7 +59,7 @@ pub fn analyze(facts: Facts, questions: [Group]) -> Analysis {
     facts.is_impossible() and found.size > 0 and every each in found { each.is_real(facts) }
   }
 
-  known: Example? = match contradictions.judge(facts, suspects(facts.combinations, questions)) {
+  var known: Example? = match contradictions.judge(facts, suspects(facts.combinations, questions)) {
     :contradictory(found) => return :contradictory(found)
     :consistent(example) => example
     :undecided => none
@@ -70,10 +70,10 @@ pub fn analyze(facts: Facts, questions: [Group]) -> Analysis {
 
   var answers = List<Answer>()
   for question in questions {
-    fewest = find_extreme(facts, settled, known, question, :lower)
+    fewest = find_extreme(facts, settled, edit known, question, :lower)
     most: Most = match bounds.uncapped_combination(facts, question) {
       some(combination) => :unlimited(combination)
-      none => :limited(find_extreme(facts, settled, known, question, :upper))
+      none => :limited(find_extreme(facts, settled, edit known, question, :upper))
     }
 
     answers.push(Answer { question, fewest, most })
@@ -89,25 +89,28 @@ fn suspects(combinations: Size, questions: [Group]) -> List<Group> {
     + List.filled_by(combinations, channels => Group.overlap(combinations, channels))
 }
 
+// `known` is an audience that fits. If there's none yet, this bound's example becomes it.
 fn find_extreme(
   facts: Facts,
   settled: Tableau,
-  known: Example?,
+  edit known: Example?,
   question: Group,
   side: Side,
 ) -> Extreme {
   claim result.is_right(facts, question, side)
+  claim known == old known or (known is some(example) and example.audience().fits(facts))
 
   bound = bounds.find_bound(facts, settled, question, side)
   example = closest_example(facts, known, question, side, bound.people)
     else return Extreme { bound, witness: :missing }
   if not example.fits(facts) { panic("an example fits the counts") }
+  if known is none { known = example }
 
   is_attained = example.size_of(question).compare(bound.people) == 0
   Extreme { bound, witness: if is_attained { :attaining(example) } else { :nearest(example) } }
 }
 
-// `known` is an audience that fits. Without one, there's little hope of a near miss.
+// Without a known audience, there's little hope of a near miss.
 fn closest_example(
   facts: Facts,
   known: Example?,

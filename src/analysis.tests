@@ -73,3 +73,11 @@ test "with no counts, a group has from nobody up" {
   expect answer.fewest.bound.people.is_zero() and answer.fewest.witness is :attaining(_)
   expect answer.most == :unlimited(1)
 }
+
+test "a bound's example shows that the counts have an audience, if nothing had yet" {
+  facts = Facts { combinations: 2, counts: [count([1], :exactly, 3)] }
+  var settled = Tableau.new(facts, [1, 1]), known: Example? = none
+  expect settled.settle() is none
+  _ = find_extreme(facts, settled, edit known, group([1]), :lower)
+  expect known is some(example) and example.fits(facts)
+}
