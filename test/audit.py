@@ -117,5 +117,7 @@ if __name__ == "__main__":
         audit(seed, scale, [6])
         audit(seed, scale, [20, 6])
         audit(seed, scale, [28])
+    audit(24, 5, [28], unconfirmed=1)
+    audit(11, 10**6, [28, 8], unconfirmed=1)
     audit(4, 10**30, [28])
     audit(5, 10**6, [28, 56, 70, 56, 28, 8, 1])
