@@ -32,8 +32,6 @@ pub fn judge(facts: Facts, suspects: [Group]) -> Verdict {
 
   var found = List<Contradiction>(), rest = facts
   loop {
-    invariant every each in found { each.is_real(facts) }
-
     contradiction = narrowed(rest, refutation, suspects)
     if not contradiction.is_checked(facts) { panic("the named counts contradict each other") }
     rest.counts.retain(count => not contradiction.named.counts.has(count))

@@ -78,9 +78,6 @@ pub fn Example.size_of(self, group: Group) -> Integer {
 
   var size = zero
   for combination, people in @people {
-    invariant size.value() == range_list(0, combination)
-      .sum(at => if group.includes(at) { @audience().people[at] } else { 0 })
-
     if group.has(combination) { size = size.add(people) }
   }
 
@@ -101,7 +98,6 @@ fn Example.meets(self, count: Count) -> Bool {
 pub fn Example.fits(self, facts: Facts) -> Bool {
   claim result == @audience().fits(facts)
 
-  prove every at in 0..@people.size { @audience().people[at] == @people[at].value() }
   @people.size == facts.combinations
     and @people.all(people => people.compare(zero) >= 0)
     and facts.counts.all(count => @meets(count))

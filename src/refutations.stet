@@ -28,6 +28,8 @@ pub fn Refutation.refutes(self, facts: Facts) -> Bool {
     :by_cases(split, low, high) => {
       low_facts = facts.assuming(split.low_case())
       high_facts = facts.assuming(split.high_case())
+
+      // People are whole, so every audience is in one case or the other.
       prove every audience: Audience {
         if audience.fits(facts) { audience.fits(low_facts) or audience.fits(high_facts) }
       }

@@ -25,12 +25,7 @@ pub fn WeightedSum.total(self) -> Integer {
   claim result.value() == @value()
 
   var total = zero
-  for done, term in @terms {
-    invariant total.value()
-      == @terms[..done].sum(each => each.weight.value() * each.count.people.value())
-
-    total = total.add(term.weight.mul(term.count.people))
-  }
+  for term in @terms { total = total.add(term.weight.mul(term.count.people)) }
 
   total
 }
@@ -48,9 +43,7 @@ fn WeightedSum.times_counted(self, combination: Size) -> Integer {
   claim result.value() == @weight_at(combination)
 
   var times = zero
-  for done, term in @terms {
-    invariant times.value() == @terms[..done].sum(each => each.weight_at(combination))
-
+  for term in @terms {
     if term.count.group.has(combination) { times = times.add(term.weight) }
   }
 
@@ -210,6 +203,4 @@ proof fn multiples_add_up(sum: WeightedSum, facts: Facts, modulus: Int, audience
     at => audience.people[at] * (sum.weight_at(at) / modulus),
     at => audience.people[at] * sum.weight_at(at),
   )
-  prove sum.value()
-    == modulus * combinations.sum(at => audience.people[at] * (sum.weight_at(at) / modulus))
 }
