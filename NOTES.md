@@ -9,6 +9,17 @@
 2. Each bound comes with a weighted sum of my counts that proves it, and is that sum rounded inward to a whole number.
 3. No other weighted sum of my counts gives a tighter bound.
 4. A bound is only called attainable if I'm shown an audience of whole people that fits every count and meets the bound exactly.
-5. If my counts contradict each other, they're named, and no question is answered.
+5. If my counts contradict each other, they're named, and no question is answered. If the search for whole people gives up, I'm told that first.
 6. Counts that some real audience fits are never called contradictory.
 7. A line that can't be read is refused, and never skipped or guessed at.
+
+## Other rules
+- A channel's name is one word of letters, digits, `-`, `_` and other non-ASCII characters, and its case matters. It can't be a word that begins or joins a phrase, such as `not` or `reached`.
+- A channel needn't have a total, and a group may be counted more than once.
+- A count may be of any size. Its commas, if it has any, have to separate thousands.
+- `not a or b` and `a and only b` are refused until they have parentheses, since people read them in different ways. `not a and b` negates just `a`.
+- A phrase can be nested 1,000 deep.
+- Only the first line that can't be read is reported.
+- A question that's asked twice in the same words is answered once. Those from `--ask` come after the file's.
+- When there are several contradictions, no count is named in two. So mending one may bring out another.
+- The same input always gives the same report.
