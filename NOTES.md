@@ -19,6 +19,7 @@
 - A count may be of any size. Its commas, if it has any, have to separate thousands.
 - `not a or b` and `a and only b` are refused until they have parentheses, since people read them in different ways. `not a and b` negates just `a`.
 - A phrase can be nested 1,000 deep.
+- A line ends with LF or CR LF. Any other line break inside one is refused, even in a comment: a lone CR, a vertical tab, a form feed, U+0085, U+2028 or U+2029.
 - Only the first line that can't be read is reported.
 - A question that's asked twice in the same words is answered once. Those from `--ask` come after the file's.
 - When there are several contradictions, no count is named in two. So mending one may bring out another.

@@ -7,10 +7,13 @@ import ./phrases { Channels, Mistake }
 pub data Campaign { channels: Channels, facts: Facts, questions: List<Group> }
 
 const no_channels = "begin by listing the channels, as in \"channels: email, webinar\""
+const stray_break = "there's a line break here that isn't LF or CR LF, such as a lone CR"
 
 pub fn parse(text: Str) -> Campaign {
   var campaign: Campaign? = none
   for index, line in text.trim_prefix("\u{feff}").lines() {
+    if has_stray_break(line) { fail Mistake { message: "line {index + 1}: {stray_break}" } }
+
     content = line.cut('#').0.trim()
     if content.is_empty() { continue }
 
@@ -26,6 +29,14 @@ pub fn parse(text: Str) -> Campaign {
   }
 
   campaign else fail Mistake { message: no_channels }
+}
+
+// Some editors start a new line at these characters, and others don't. So there's no telling
+// whether what follows one is a line of its own, or more of the phrase or the comment before it.
+fn has_stray_break(line: Str) -> Bool {
+  line.trim()
+    .char_list()
+    .any(c => c is '\r' | '\u{b}' | '\u{c}' | '\u{85}' | '\u{2028}' | '\u{2029}')
 }
 
 // Every campaign is asked how many people it reached.

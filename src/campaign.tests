@@ -30,6 +30,19 @@ test "a line that can't be read is refused by its number" {
     == "line 2: expected a count with =, <= or >=, or a question that begins with ?"
 }
 
+test "a stray line break hides no count, and joins no lines" {
+  stray = each("\r", "\u{b}", "\u{c}", "\u{85}", "\u{2028}", "\u{2029}")
+  expect mistake("channels: a, b\na = 5 # note{stray}b = 3\n") == "line 2: {stray_break}"
+  expect mistake("channels: a, b\n# note{stray}b = 3\n") == "line 2: {stray_break}"
+  expect mistake("channels: a, b\n? a{stray}and b\n") == "line 2: {stray_break}"
+  expect mistake("channels: a, b # Spring{stray}a = 5{stray}") == "line 1: {stray_break}"
+}
+
+test "a carriage return or a page break at either end of a line is just white space" {
+  campaign = parse("channels: a, b\r\r\n\u{c}\n\ra = 5 # note\r\r\nb = 3\r")
+  expect campaign.facts.counts.map(count => count.line) == [3, 4]
+}
+
 test "damaged text is read or refused, and never panics" (position: u16, inserted: Text) {
   text = "channels: a, b\nonly a and b = 1,000\nnot (a or b) <= 5\n? at least 2 channels or no a"
   at = Int(position) % text.size
