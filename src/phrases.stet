@@ -139,7 +139,7 @@ fn Reader.single_combination(edit self) -> Group {
 }
 
 fn Reader.operand(edit self) -> Group {
-  max_depth 1000
+  max_depth 1001  // The innermost operand takes a call too.
 
   combinations = @channels.combinations()
   if @input.eat_token("(") {

@@ -51,6 +51,12 @@ test "a broken phrase is refused, with where it broke" {
   expect mistake("(".repeat(100_000)) == "the phrase is nested too deeply"
 }
 
+test "a phrase can be nested 1,000 deep, and no deeper" {
+  (open, close) = each(("(", ")"), ("not ", ""))
+  expect members(open.repeat(1000) + "a" + close.repeat(1000)) == members("a")
+  expect mistake(open.repeat(1001) + "a" + close.repeat(1001)) == "the phrase is nested too deeply"
+}
+
 test "there are one to eight channels, each with its own one-word name" {
   expect Channels.parse("e-mail,Radio_2, télé, d, e, f, g, notes").combinations() == 256
   expect Channels.parse(
