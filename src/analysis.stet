@@ -37,6 +37,7 @@ pub spec fn Witness.is_honest(self, facts: Facts, question: Group, bound: Bound)
 pub spec fn Extreme.is_right(self, facts: Facts, question: Group, side: Side) -> Bool {
   @bound.holds(facts, question, side)
     and @bound.follows_from_its_sum(facts, question, side)
+    and @bound.is_tightest(facts, question, side)
     and @witness.is_honest(facts, question, @bound)
 }
 

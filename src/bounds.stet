@@ -1,6 +1,6 @@
 // The fewest and the most people that a group can have, each with the sum that proves it.
 import big { Integer }
-import ./facts { Audience, Facts, Group, zero }
+import ./facts { Audience, Facts, FractionalAudience, Group, zero }
 import ./simplex { Optimum, Tableau }
 import ./sums { WeightedSum }
 
@@ -34,26 +34,86 @@ pub spec fn Bound.follows_from_its_sum(self, facts: Facts, group: Group, side: S
   }
 }
 
-// Checks the solver's sum, and rounds it. Returns none if it doesn't bound this side of the group.
+// Any sum of the counts, with fractions for weights: each is `sum`'s weight over `times`.
+pub spec data Rival { sum: WeightedSum, times: Int }
+
+// No other sum for this side of the group gives a tighter bound, even before it's rounded.
+pub spec fn Bound.is_tightest(self, facts: Facts, group: Group, side: Side) -> Bool {
+  every rival: Rival {
+    if rival.sum.covers(facts, group, rival.times) {
+      // Each compares the rival's total over its `times` with this one's.
+      match side {
+        :lower => if rival.times < 0 {
+          rival.sum.value() * @times.value() <= @sum.value() * rival.times
+        }
+        :upper => if rival.times > 0 {
+          rival.sum.value() * @times.value() >= @sum.value() * rival.times
+        }
+      }
+    }
+  }
+}
+
+// Every sum has to allow for an audience that's right at the bound, even one with fractions.
+proof fn met_bound_is_tightest(
+  bound: Bound,
+  facts: Facts,
+  group: Group,
+  side: Side,
+  met_by: FractionalAudience,
+) {
+  require bound.times.value() * side.sign > 0, met_by.fits(facts)
+  require bound.times.value() * met_by.whole.size_of(group) == met_by.scale * bound.sum.value()
+  claim bound.is_tightest(facts, group, side)
+
+  prove every rival: Rival {
+    if rival.sum.covers(facts, group, rival.times) {
+      side.sign * (rival.sum.value() * bound.times.value())
+        >= side.sign * (bound.sum.value() * rival.times)
+    }
+  } by {
+    sums.covering_sum_is_a_limit(rival.sum, facts, group, rival.times, met_by)
+  }
+}
+
+// Checks the solver's sum, and rounds it. Returns none if it doesn't bound this side of the group,
+// or if the solver's audience doesn't show that it's the tightest.
 fn checked_bound(facts: Facts, group: Group, side: Side, optimum: Optimum) -> Bound? {
   claim if result is some(bound) { bound.holds(facts, group, side) }
   claim if result is some(bound) { bound.follows_from_its_sum(facts, group, side) }
+  claim if result is some(bound) { bound.is_tightest(facts, group, side) }
 
   divisor = optimum.times.mul_int(side.sign)
   if divisor.compare(zero) <= 0 { return none }
   if not optimum.sum.limits(facts, group, optimum.times) { return none }
 
-  division = try optimum.sum.total().div_rem_floor(divisor)
-  Bound { people: division.quotient.mul_int(side.sign), sum: optimum.sum, times: optimum.times }
+  total = optimum.sum.total()
+  example = optimum.example
+  if not example.fits(facts) { return none }
+  if optimum.times.mul(example.whole.size_of(group)).compare(example.scale.mul(total)) != 0 {
+    return none
+  }
+
+  division = try total.div_rem_floor(divisor)
+  bound = Bound {
+    people: division.quotient.mul_int(side.sign),
+    sum: optimum.sum,
+    times: optimum.times,
+  }
+
+  proof met_bound_is_tightest(bound, facts, group, side, example.audience())
+  bound
 }
 
 // `settled` is a tableau of the facts. An upper bound needs a group with no uncapped combination.
 pub fn find_bound(facts: Facts, take settled: Tableau, group: Group, side: Side) -> Bound {
   claim result.holds(facts, group, side)
   claim result.follows_from_its_sum(facts, group, side)
+  claim result.is_tightest(facts, group, side)
 
   optimum = settled.maximize(side.sign, group)
-  checked_bound(facts, group, side, optimum) else panic("the solver's sum proves its bound")
+  checked_bound(facts, group, side, optimum)
+    else panic("the solver's sum proves the tightest bound")
 }
 
 // The combination is in the group, and adding people to it can't break any count.

@@ -1,4 +1,5 @@
-import ./samples { count, group, triangle, two_channels }
+import ./facts { FractionalExample }
+import ./samples { count, example, group, triangle, two_channels }
 
 fn bound(facts: Facts, members: [Int], side: Side) -> Int? {
   var tableau = Tableau.new(facts, List.filled(facts.combinations, 1))
@@ -25,6 +26,19 @@ test "a sum for the wrong side or the wrong group gives no bound" {
   expect checked_bound(two_channels(), group([2]), :upper, optimum) is not none
   expect checked_bound(two_channels(), group([2]), :lower, optimum) is none
   expect checked_bound(two_channels(), group([1]), :upper, optimum) is none
+}
+
+test "a sum that's true but isn't the tightest gives no bound" {
+  // The empty sum shows that the reach is at least 0. Each audience misses 0 or breaks a count.
+  (people, scale) = each(([0, 6, 2, 4], 1), ([0, 0, 0, 0], 1), ([0, 0, 0, 0], 0))
+  loose = Optimum {
+    sum: WeightedSum { terms: [] },
+    times: Integer.from_int(-1),
+    example: FractionalExample { whole: example(people), scale: Integer.from_int(scale) },
+  }
+
+  expect loose.sum.limits(two_channels(), group([1, 2, 3]), loose.times)
+  expect checked_bound(two_channels(), group([1, 2, 3]), :lower, loose) is none
 }
 
 test "a combination that no count caps leaves its group unlimited" {

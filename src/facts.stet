@@ -95,12 +95,14 @@ fn Example.meets(self, count: Count) -> Bool {
   }
 }
 
+fn Example.is_audience(self, combinations: Size) -> Bool {
+  @people.size == combinations and @people.all(people => people.compare(zero) >= 0)
+}
+
 pub fn Example.fits(self, facts: Facts) -> Bool {
   claim result == @audience().fits(facts)
 
-  @people.size == facts.combinations
-    and @people.all(people => people.compare(zero) >= 0)
-    and facts.counts.all(count => @meets(count))
+  @is_audience(facts.combinations) and facts.counts.all(count => @meets(count))
 }
 
 // Returns the facts with one more count, which is supposed and not given.
@@ -109,4 +111,38 @@ pub fn Facts.assuming(self, count: Count) -> Facts { Facts { ..self, counts: @co
 // No audience of whole people fits.
 pub spec fn Facts.is_impossible(self) -> Bool {
   every audience: Audience { not audience.fits(self) }
+}
+
+// An audience that may have fractions of people. It's `whole` with each person shrunk to one
+// `scale`th of a person. Every real audience is one of these, with a scale of 1.
+pub spec data FractionalAudience { whole: Audience, scale: Int }
+
+pub spec fn FractionalAudience.meets(self, count: Count) -> Bool {
+  match count.relation {
+    :exactly => @whole.size_of(count.group) == @scale * count.people.value()
+    :at_most => @whole.size_of(count.group) <= @scale * count.people.value()
+    :at_least => @whole.size_of(count.group) >= @scale * count.people.value()
+  }
+}
+
+pub spec fn FractionalAudience.fits(self, facts: Facts) -> Bool {
+  @scale > 0
+    and @whole.people.size == facts.combinations
+    and (every people in @whole.people { people >= 0 })
+    and (every count in facts.counts { @meets(count) })
+}
+
+// A fractional audience that the program has worked out.
+pub data FractionalExample { whole: Example, scale: Integer }
+
+pub spec fn FractionalExample.audience(self) -> FractionalAudience {
+  FractionalAudience { whole: @whole.audience(), scale: @scale.value() }
+}
+
+pub fn FractionalExample.fits(self, facts: Facts) -> Bool {
+  claim result == @audience().fits(facts)
+
+  @scale.compare(zero) > 0
+    and @whole.is_audience(facts.combinations)
+    and facts.counts.all(count => @whole.meets(Count { ..count, people: @scale.mul(count.people) }))
 }

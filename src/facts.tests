@@ -1,4 +1,4 @@
-import ./samples { count, example, group, two_channels }
+import ./samples { count, example, group, triangle, two_channels }
 
 test "a group's size adds up its combinations" {
   expect example([100, 7, 3, 3]).size_of(group([1, 3])) == Integer.from_int(10)
@@ -19,4 +19,16 @@ test "an example fits only if it meets every count" {
 test "an example needs one number for each combination, and none below zero" {
   expect not example([0, 11, 7, -1]).fits(two_channels())
   expect not example([0, 10, 6]).fits(two_channels())
+}
+
+test "half a person in each of three combinations fits counts that no whole people do" {
+  scale = each(-2, 0, 1, 2, 3)
+  halves = FractionalExample {
+    whole: example([0, 1, 1, 0, 1, 0, 0, 0]),
+    scale: Integer.from_int(scale),
+  }
+
+  expect halves.fits(triangle(:exactly, 1)) == (scale == 2)
+  expect halves.fits(triangle(:at_most, 1)) == (scale >= 2)
+  expect halves.fits(triangle(:at_least, 1)) == (1 <= scale <= 2)
 }

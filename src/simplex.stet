@@ -5,8 +5,8 @@
 // fixed at 0. Each row gives one *basic* variable in terms of the others, which have a column each
 // and are 0 for now. The last column is the constant, and so the row's current value.
 import big { Integer }
-import ./facts { Count, Facts, Group, zero }
-import ./rows { Row }
+import ./facts { Count, Example, Facts, FractionalExample, Group, zero }
+import ./rows { Row, divide_exactly }
 import ./sums { Term, WeightedSum }
 
 pub type Tableau {
@@ -103,6 +103,12 @@ pub fn Tableau.people(self) -> List<Fraction> {
   }
 
   people
+}
+
+// Returns the current audience, with its fractions over one denominator.
+pub fn Tableau.example(self) -> FractionalExample {
+  people = @people().map(each => divide_exactly(each.numerator.mul(@determinant), each.denominator))
+  FractionalExample { whole: Example { people }, scale: @determinant }
 }
 
 // Returns a group's size in the current audience.
@@ -210,8 +216,8 @@ fn Tableau.sum_of_slacks(self, multipliers: [Integer]) -> WeightedSum {
   WeightedSum { terms }
 }
 
-// A sum that limits `times` times a group's size.
-pub data Optimum { sum: WeightedSum, times: Integer }
+// A sum that limits `times` times a group's size, and an audience that's right at that limit.
+pub data Optimum { sum: WeightedSum, times: Integer, example: FractionalExample }
 
 // Moves from a settled audience to one where `sign` times the group's size is greatest, by the
 // primal simplex method. The counts have to limit that size.
@@ -224,7 +230,11 @@ pub fn Tableau.maximize(edit self, sign: Int, group: Group) -> Optimum {
     pivots += 1
   }
 
-  Optimum { sum: @sum_of_slacks(@multipliers(@cost, 1)), times: @cost.divisor.mul_int(sign) }
+  Optimum {
+    sum: @sum_of_slacks(@multipliers(@cost, 1)),
+    times: @cost.divisor.mul_int(sign),
+    example: @example(),
+  }
 }
 
 // Finds a column whose variable lowers the cost as it grows.

@@ -41,7 +41,7 @@ test "the optimum's sum and its audience meet" (drawn: List<Drawn>, members: u8)
 
   sign = each(-1, 1)
   asked = drawn_group(members)
-  Optimum { sum, times } = tableau.maximize(sign, asked)
+  Optimum { sum, times, .. } = tableau.maximize(sign, asked)
   expect times.sign() == sign and sum.limits(facts, asked, times)
 
   (people, scaled_facts) = tableau.scaled()

@@ -5,7 +5,7 @@
 // `times` times, and nobody else fewer than 0 times, then `times` times the group's size is at most
 // the sum. A negative `times` makes that a lower bound. With 0, a negative sum is a contradiction.
 import big { Integer }
-import ./facts { Audience, Count, Facts, Group, Relation, zero }
+import ./facts { Audience, Count, Facts, FractionalAudience, Group, Relation, zero }
 
 pub data Term { weight: Integer, count: Count }
 pub data WeightedSum { terms: List<Term> }
@@ -77,7 +77,10 @@ pub fn WeightedSum.limits(self, facts: Facts, group: Group, times: Integer) -> B
     prove every audience: Audience {
       if audience.fits(facts) { times.value() * audience.size_of(group) <= @value() }
     } by {
-      covering_sum_is_a_limit(self, facts, group, times.value(), audience)
+      covering_sum_is_a_limit(self, facts, group, times.value(), FractionalAudience {
+        whole: audience,
+        scale: 1,
+      })
     }
   }
 
@@ -117,16 +120,18 @@ proof fn by_counts_or_by_people(sum: WeightedSum, audience: Audience) {
   }
 }
 
-proof fn covering_sum_is_a_limit(
+// A sum limits fractions of people just as it does whole ones.
+pub proof fn covering_sum_is_a_limit(
   sum: WeightedSum,
   facts: Facts,
   group: Group,
   times: Int,
-  audience: Audience,
+  fractional: FractionalAudience,
 ) {
-  require sum.covers(facts, group, times), audience.fits(facts)
-  claim times * audience.size_of(group) <= sum.value()
+  require sum.covers(facts, group, times), fractional.fits(facts)
+  claim times * fractional.whole.size_of(group) <= fractional.scale * sum.value()
 
+  audience = fractional.whole
   combinations = range_list(0, audience.people.size)
   sum_scaled(
     combinations,
@@ -143,7 +148,13 @@ proof fn covering_sum_is_a_limit(
   sum_le(
     sum.terms,
     term => term.weight.value() * audience.size_of(term.count.group),
+    term => term.weight.value() * (fractional.scale * term.count.people.value()),
+  )
+  sum_scaled(
+    sum.terms,
+    fractional.scale,
     term => term.weight.value() * term.count.people.value(),
+    term => term.weight.value() * (fractional.scale * term.count.people.value()),
   )
 }
 
