@@ -5,6 +5,7 @@ import ./contradictions { Contradiction }
 import ./facts { Count, Example, Facts, Group, max_channels }
 import ./search
 import ./simplex { Tableau }
+import ./sums { WeightedSum }
 
 // If no example meets a bound, these are the distances from it at which to look for one.
 const near_misses: List<Int> = [1, 2, 4, 16]
@@ -55,6 +56,11 @@ pub fn analyze(facts: Facts, questions: [Group]) -> Analysis {
     }
   }
 
+  // Even if the search gives up, counts that a sum refutes are never answered.
+  claim if result is :answered(_, _) {
+    facts.allows_fractions() and every sum: WeightedSum { not sum.contradicts(facts) }
+  }
+
   claim if result is :answered(_, true) { not facts.is_impossible() }
   claim if result is :contradictory(found) {
     facts.is_impossible() and found.size > 0 and every each in found { each.is_real(facts) }
@@ -65,6 +71,8 @@ pub fn analyze(facts: Facts, questions: [Group]) -> Analysis {
     :consistent(example) => example
     :undecided => none
   }
+
+  proof sums.no_sum_contradicts(facts)
 
   var settled = Tableau.new(facts, List.filled(facts.combinations, 1))
   if settled.settle() is not none { panic("counts that no sum refutes can be settled") }

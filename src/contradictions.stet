@@ -20,13 +20,14 @@ pub type Verdict = consistent(Example) | contradictory(List<Contradiction>) | un
 // counts that are left have no more.
 pub fn judge(facts: Facts, suspects: [Group]) -> Verdict {
   claim if result is :consistent(example) { example.audience().fits(facts) }
+  claim if result is not :contradictory(_) { facts.allows_fractions() }
   claim if result is :contradictory(found) {
     facts.is_impossible() and found.size > 0 and every each in found { each.is_real(facts) }
   }
 
   var refutation = match find_audience(facts, suspects) {
     :found(example) => return :consistent(example)
-    :undecided => return :undecided
+    :undecided(_) => return :undecided
     :refuted(first) => first
   }
 

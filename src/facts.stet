@@ -132,6 +132,11 @@ pub spec fn FractionalAudience.fits(self, facts: Facts) -> Bool {
     and (every count in facts.counts { @meets(count) })
 }
 
+// Some audience fits, if it may have fractions of people.
+pub spec fn Facts.allows_fractions(self) -> Bool {
+  any fractional: FractionalAudience { fractional.fits(self) }
+}
+
 // A fractional audience that the program has worked out.
 pub data FractionalExample { whole: Example, scale: Integer }
 

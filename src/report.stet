@@ -16,6 +16,8 @@ const undecided_warning = """
 
 // A summary of all the answers, and then the evidence for each.
 pub fn of_answers(channels: Channels, answers: [Answer], has_audience: Bool) -> Text {
+  claim if not has_audience { result.starts_with(undecided_warning) }
+
   var text = if has_audience { "" } else { "{undecided_warning}\n\n" }
   for answer in answers { text.add("{answer.question.name}: {summary(answer)}\n") }
 

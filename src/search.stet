@@ -4,7 +4,7 @@
 // this makes several short attempts, each with its own random prices and order of cases. The seed
 // is fixed, so the same facts always give the same result.
 import random
-import ./facts { Count, Example, Facts, Group, zero }
+import ./facts { Count, Example, Facts, FractionalAudience, FractionalExample, Group, zero }
 import ./refutations { Refutation, Split }
 import ./remainders
 import ./simplex { Fraction, Tableau }
@@ -15,27 +15,35 @@ const attempt_splits: List<Size> = [40, 40, 40, 40, 80, 80, 160, 640]
 // Each level holds a tableau, and attempts that go this deep seldom end.
 const max_split_depth = 100
 
-pub type Finding = found(Example) | refuted(Refutation) | undecided
+pub type Finding =
+  | found(Example)
+  | refuted(Refutation)
+  | undecided(FractionalExample)  // This is where it gave up, and shows that no sum was overlooked.
 
 // `suspects` are groups that the counts may trap between two whole numbers. Splitting on single
 // combinations can take a step for each person to find that out.
 pub fn find_audience(facts: Facts, suspects: [Group] = []) -> Finding {
   claim if result is :found(example) { example.audience().fits(facts) }
   claim if result is :refuted(_) { facts.is_impossible() }
+  claim if result is not :refuted(_) { facts.allows_fractions() }
 
   finding = propose(facts, suspects)
   is_right = match finding {
     :found(example) => example.fits(facts)
     :refuted(refutation) => refutation.refutes(facts)
-    :undecided => true
+    :undecided(example) => example.fits(facts)
   }
 
   if not is_right { panic("what the search finds passes its check") }
+  prove if finding is :found(example) {
+    FractionalAudience { whole: example.audience(), scale: 1 }.fits(facts)
+  }
+
   finding
 }
 
 fn propose(facts: Facts, suspects: [Group]) -> Finding {
-  var rng = random.new(1)
+  var rng = random.new(1), given_up: FractionalExample? = none
   for tried, splits in attempt_splits {
     costs = List.filled_by(facts.combinations, _ => 1 + rng.below(1000))
     var attempt = Attempt { facts, splits_left: splits }
@@ -43,7 +51,8 @@ fn propose(facts: Facts, suspects: [Group]) -> Finding {
     if tableau.settle() is some(sum) { return :refuted(:by_sum(sum)) }
 
     finding = attempt.explore(copy tableau, 0, edit rng)
-    if finding is not :undecided { return finding }
+    :undecided(example) = finding else return finding
+    given_up = example
 
     // These arguments don't depend on luck, so once is enough.
     if tried > 0 { continue }
@@ -53,7 +62,7 @@ fn propose(facts: Facts, suspects: [Group]) -> Finding {
     }
   }
 
-  :undecided
+  :undecided(given_up else panic("there's at least one attempt"))
 }
 
 // Refutes a settled tableau's facts if they leave the group no whole size.
@@ -81,7 +90,7 @@ fn Attempt.explore(edit self, take tableau: Tableau, depth: Int, edit rng: rando
   fractional = List<Size>.filled_by(people.size, at => at).filter(at => not people[at].is_whole())
   combination =
     rng.choice(fractional) else return :found(Example { people: people.map(each => each.floor()) })
-  if @splits_left == 0 or depth == max_split_depth { return :undecided }
+  if @splits_left == 0 or depth == max_split_depth { return :undecided(tableau.example()) }
   @splits_left -= 1
 
   // The high case goes first. It places people for good, so it comes to an end much sooner.
@@ -91,14 +100,14 @@ fn Attempt.explore(edit self, take tableau: Tableau, depth: Int, edit rng: rando
   high = match @explore(high_tableau, depth + 1, edit rng) {
     :refuted(refutation) => refutation
     :found(example) => return :found(example)
-    :undecided => return :undecided
+    :undecided(example) => return :undecided(example)
   }
 
   tableau.add(split.low_case())
   match @explore(tableau, depth + 1, edit rng) {
     :refuted(low) => :refuted(:by_cases(split, low, high))
     :found(example) => :found(example)
-    :undecided => :undecided
+    :undecided(example) => :undecided(example)
   }
 }
 

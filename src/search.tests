@@ -39,6 +39,6 @@ test "a suspect shows a contradiction that the search alone gives up on" {
     ],
   }
 
-  expect find_audience(facts) is :undecided
+  expect find_audience(facts) is :undecided(_)
   expect find_audience(facts, [group([1, 3]), group([3, 5, 6])]) is :refuted(_)
 }

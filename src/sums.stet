@@ -158,6 +158,26 @@ pub proof fn covering_sum_is_a_limit(
   )
 }
 
+// The sum counts nobody fewer than 0 times, and yet its total is negative.
+pub spec fn WeightedSum.contradicts(self, facts: Facts) -> Bool {
+  @covers(facts, Group { members: [] }, 0) and @value() < 0
+}
+
+pub proof fn no_sum_contradicts(facts: Facts) {
+  require facts.allows_fractions()
+  claim every sum: WeightedSum { not sum.contradicts(facts) }
+
+  prove every sum: WeightedSum {
+    every fractional: FractionalAudience {
+      if fractional.fits(facts) { not sum.contradicts(facts) }
+    }
+  } by {
+    if sum.contradicts(facts) {
+      covering_sum_is_a_limit(sum, facts, Group { members: [] }, 0, fractional)
+    }
+  }
+}
+
 spec fn WeightedSum.counts_in_multiples(self, facts: Facts, modulus: Int) -> Bool {
   modulus > 0
     and (every term in @terms {
