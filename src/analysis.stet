@@ -49,11 +49,23 @@ pub spec fn Answer.is_right(self, facts: Facts) -> Bool {
   }
 }
 
+// There's a right answer for each question, in order.
+pub spec fn are_right(answers: [Answer], facts: Facts, questions: [Group]) -> Bool {
+  answers.size == questions.size and every at in 0..answers.size {
+    answers[at].question == questions[at] and answers[at].is_right(facts)
+  }
+}
+
+// Each of its bounds comes with an example if `has_audience`, and otherwise neither does.
+pub spec fn Answer.has_examples_just_if(self, has_audience: Bool) -> Bool {
+  (@fewest.witness is not :missing) == has_audience
+    and if @most is :limited(most) { (most.witness is not :missing) == has_audience }
+}
+
 pub fn analyze(facts: Facts, questions: [Group]) -> Analysis {
-  claim if result is :answered(answers, _) {
-    answers.size == questions.size and every at in 0..answers.size {
-      answers[at].question == questions[at] and answers[at].is_right(facts)
-    }
+  claim if result is :answered(answers, _) { are_right(answers, facts, questions) }
+  claim if result is :answered(answers, has_audience) {
+    every answer in answers { answer.has_examples_just_if(has_audience) }
   }
 
   // Even if the search gives up, counts that a sum refutes are never answered.
@@ -77,6 +89,22 @@ pub fn analyze(facts: Facts, questions: [Group]) -> Analysis {
   var settled = Tableau.new(facts, List.filled(facts.combinations, 1))
   if settled.settle() is not none { panic("counts that no sum refutes can be settled") }
 
+  answers = answer_all(facts, settled, edit known, questions)
+  :answered(answers, known is not none)
+}
+
+// `known` is an audience that fits. If there's none yet, the first example that's found becomes it.
+fn answer_all(
+  facts: Facts,
+  settled: Tableau,
+  edit known: Example?,
+  questions: [Group],
+) -> List<Answer> {
+  claim are_right(result, facts, questions)
+  claim every answer in result { answer.has_examples_just_if(known is not none) }
+  claim known == old known or (known is some(example) and example.audience().fits(facts))
+
+  had_audience = known is not none
   var answers = List<Answer>()
   for question in questions {
     fewest = find_extreme(facts, settled, edit known, question, :lower)
@@ -85,10 +113,15 @@ pub fn analyze(facts: Facts, questions: [Group]) -> Analysis {
       none => :limited(find_extreme(facts, settled, edit known, question, :upper))
     }
 
+    // The bounds so far went without an example, and now they can have one.
+    if known is not none and not had_audience {
+      return answer_all(facts, settled, edit known, questions)
+    }
+
     answers.push(Answer { question, fewest, most })
   }
 
-  :answered(answers, known is not none)
+  answers
 }
 
 // The questions are among these so that no answer's rounded bounds can cross.
@@ -107,6 +140,7 @@ fn find_extreme(
   side: Side,
 ) -> Extreme {
   claim result.is_right(facts, question, side)
+  claim (result.witness is :missing) == (known is none)
   claim known == old known or (known is some(example) and example.audience().fits(facts))
 
   bound = bounds.find_bound(facts, settled, question, side)

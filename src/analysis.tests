@@ -34,15 +34,13 @@ test "the bounds hold for the model's audiences, and the examples are its extrem
 }
 
 // Combination 7 can only be empty if 1, 2 and 4 have half a person each.
+fn halves_or_one() -> Facts {
+  groups: List<List<Int>> = [[1, 2, 7], [2, 4, 7], [1, 4, 7]]
+  Facts { combinations: 8, counts: groups.map(members => count(members, :exactly, 1)) }
+}
+
 test "a whole bound that only fractions reach isn't attainable" {
-  counts = [
-    count([1, 2, 7], :exactly, 1),
-    count([2, 4, 7], :exactly, 1),
-    count([1, 4, 7], :exactly, 1),
-  ]
-  :answered([answer], true) = analyze(Facts { combinations: 8, counts: copy counts }, [
-    group([7]),
-  ]) else {
+  :answered([answer], true) = analyze(halves_or_one(), [group([7])]) else {
     panic("one person in combination 7 fits")
   }
 
@@ -80,4 +78,17 @@ test "a bound's example shows that the counts have an audience, if nothing had y
   expect settled.settle() is none
   _ = find_extreme(facts, settled, edit known, group([1]), :lower)
   expect known is some(example) and example.fits(facts)
+}
+
+test "an audience that turns up late is also shown for the bounds before it" {
+  var settled = Tableau.new(halves_or_one(), [1; 8]), known: Example? = none
+  expect settled.settle() is none
+
+  // The lower bound has no example of its own, and the upper one does.
+  [answer] = answer_all(halves_or_one(), settled, edit known, [group([7])]) else {
+    panic("there's one question")
+  }
+
+  expect answer.fewest.witness is :nearest(_) and answer.fewest.example_size(group([7])) == 1
+  expect answer.most is :limited(Extreme { witness: :attaining(_), .. })
 }
