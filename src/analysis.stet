@@ -46,6 +46,8 @@ pub spec fn Answer.is_right(self, facts: Facts) -> Bool {
   @fewest.is_right(facts, @question, :lower) and match @most {
     :limited(most) => most.is_right(facts, @question, :upper)
     :unlimited(combination) => bounds.is_uncapped(facts, @question, combination)
+      and bounds.is_unbounded(facts, @question)
+      and bounds.has_no_upper_sum(facts, @question)
   }
 }
 

@@ -125,10 +125,80 @@ pub spec fn is_uncapped(facts: Facts, group: Group, combination: Int) -> Bool {
     }
 }
 
+pub spec data Limit { people: Int }
+
+// If any audience fits, then for any number at all, one fits that has more than that in the group.
+pub spec fn is_unbounded(facts: Facts, group: Group) -> Bool {
+  facts.is_impossible() or every limit: Limit {
+    any audience: Audience {
+      audience.fits(facts) and audience.size_of(group) > limit.people
+    }
+  }
+}
+
+// No sum of the counts gives the group an upper bound.
+pub spec fn has_no_upper_sum(facts: Facts, group: Group) -> Bool {
+  every rival: Rival {
+    if rival.times > 0 { not rival.sum.covers(facts, group, rival.times) }
+  }
+}
+
+proof fn uncapped_is_unbounded(facts: Facts, group: Group, combination: Int) {
+  require is_uncapped(facts, group, combination)
+  claim is_unbounded(facts, group)
+  claim has_no_upper_sum(facts, group)
+
+  prove every audience: Audience {
+    every limit: Limit {
+      if audience.fits(facts) {
+        any larger: Audience { larger.fits(facts) and larger.size_of(group) > limit.people }
+      }
+    }
+  } by {
+    can_grow_past(audience, facts, group, combination, limit)
+  }
+}
+
+proof fn can_grow_past(
+  audience: Audience,
+  facts: Facts,
+  group: Group,
+  combination: Int,
+  limit: Limit,
+) {
+  require is_uncapped(facts, group, combination), audience.fits(facts)
+  claim any larger: Audience { larger.fits(facts) and larger.size_of(group) > limit.people }
+
+  added = max(limit.people - audience.size_of(group) + 1, 0)
+  grown = with_more(audience, combination, added)
+  size_with_more(audience, combination, added, group)
+  prove every count in facts.counts { grown.meets(count) } by {
+    size_with_more(audience, combination, added, count.group)
+  }
+
+  prove grown.fits(facts) and grown.size_of(group) > limit.people
+}
+
+spec fn with_more(audience: Audience, combination: Int, added: Int) -> Audience {
+  require 0 <= combination < audience.people.size
+
+  Audience {
+    people: audience.people.with_item_at(combination, audience.people[combination] + added),
+  }
+}
+
+proof fn size_with_more(audience: Audience, combination: Int, added: Int, group: Group) {
+  require 0 <= combination < audience.people.size
+  claim with_more(audience, combination, added).size_of(group)
+    == audience.size_of(group) + if group.includes(combination) { added } else { 0 }
+}
+
 // Finds a combination that leaves the group with no upper bound.
 pub fn uncapped_combination(facts: Facts, group: Group) -> Size? {
   claim match result {
     some(combination) => is_uncapped(facts, group, combination)
+      and is_unbounded(facts, group)
+      and has_no_upper_sum(facts, group)
     none => every combination in 0..facts.combinations {
       not is_uncapped(facts, group, combination)
     }
@@ -137,7 +207,10 @@ pub fn uncapped_combination(facts: Facts, group: Group) -> Size? {
   for combination in 0..facts.combinations {
     is_capped =
       facts.counts.any(count => count.relation is not :at_least and count.group.has(combination))
-    if group.has(combination) and not is_capped { return combination }
+    if group.has(combination) and not is_capped {
+      proof uncapped_is_unbounded(facts, group, combination)
+      return combination
+    }
   }
 
   none
