@@ -80,6 +80,10 @@ pub fn analyze(facts: Facts, questions: [Group]) -> Analysis {
     facts.is_impossible() and found.size > 0 and every each in found { each.is_real(facts) }
   }
 
+  claim if result is :contradictory(found) {
+    contradictions.are_separate(found) and contradictions.leave_none_out(found, facts)
+  }
+
   var known: Example? = match contradictions.judge(facts, suspects(facts.combinations, questions)) {
     :contradictory(found) => return :contradictory(found)
     :consistent(example) => example

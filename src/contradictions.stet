@@ -12,6 +12,27 @@ pub spec fn Contradiction.is_real(self, facts: Facts) -> Bool {
   @named.combinations == facts.combinations
     and (every count in @named.counts { facts.counts.has(count) })
     and @named.is_impossible()
+    and @refutation.shows_a_proof(@named)
+}
+
+// No count is named twice.
+pub spec fn are_separate(found: [Contradiction]) -> Bool {
+  every later in 0..found.size {
+    every earlier in 0..later {
+      every count in found[later].named.counts { not found[earlier].named.counts.has(count) }
+    }
+  }
+}
+
+// The counts that aren't named agree with each other, at least if people can be fractions.
+pub spec fn leave_none_out(found: [Contradiction], facts: Facts) -> Bool {
+  any rest: Facts {
+    rest.combinations == facts.combinations
+      and rest.allows_fractions()
+      and every count in facts.counts {
+        rest.counts.has(count) or any each in found { each.named.counts.has(count) }
+      }
+  }
 }
 
 pub type Verdict = consistent(Example) | contradictory(List<Contradiction>) | undecided
@@ -25,6 +46,8 @@ pub fn judge(facts: Facts, suspects: [Group]) -> Verdict {
     facts.is_impossible() and found.size > 0 and every each in found { each.is_real(facts) }
   }
 
+  claim if result is :contradictory(found) { are_separate(found) and leave_none_out(found, facts) }
+
   var refutation = match find_audience(facts, suspects) {
     :found(example) => return :consistent(example)
     :undecided(_) => return :undecided
@@ -33,8 +56,21 @@ pub fn judge(facts: Facts, suspects: [Group]) -> Verdict {
 
   var found = List<Contradiction>(), rest = facts
   loop {
+    invariant rest.combinations == facts.combinations
+    invariant every count in rest.counts { facts.counts.has(count) }
+    invariant every count in facts.counts {
+      rest.counts.has(count) or any each in found { each.named.counts.has(count) }
+    }
+
+    invariant every each in found {
+      every count in rest.counts { not each.named.counts.has(count) }
+    }
+
+    invariant are_separate(found)
+    invariant every each in found { each.is_real(facts) }
+
     contradiction = narrowed(rest, refutation, suspects)
-    if not contradiction.is_checked(facts) { panic("the named counts contradict each other") }
+    if not contradiction.is_checked(rest) { panic("the named counts contradict each other") }
     rest.counts.retain(count => not contradiction.named.counts.has(count))
     found.push(contradiction)
 

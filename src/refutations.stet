@@ -19,8 +19,18 @@ pub type Refutation =
   | by_remainder(sum: WeightedSum, modulus: Int)
   | by_cases(split: Split, low: Refutation, high: Refutation)
 
+// The sum that the report shows is a proof. It shows none for an argument by cases.
+pub spec fn Refutation.shows_a_proof(self, facts: Facts) -> Bool {
+  match self {
+    :by_sum(sum) => sum.contradicts(facts)
+    :by_remainder(sum, modulus) => sum.contradicts_by_remainder(facts, modulus)
+    :by_cases(_, _, _) => true
+  }
+}
+
 pub fn Refutation.refutes(self, facts: Facts) -> Bool {
   claim if result { facts.is_impossible() }
+  claim if result { @shows_a_proof(facts) }
 
   match self {
     :by_sum(sum) => sum.limits(facts, Group { members: [] }, zero) and sum.total().compare(zero) < 0

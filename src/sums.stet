@@ -194,9 +194,13 @@ fn is_multiple(number: Integer, modulus: Int) -> Bool {
   division.remainder.compare(zero) == 0
 }
 
-// Checks that the sum counts each person a multiple of `modulus` times, and yet its total isn't
-// one.
+// The sum counts each person a multiple of `modulus` times, and yet its total isn't one.
+pub spec fn WeightedSum.contradicts_by_remainder(self, facts: Facts, modulus: Int) -> Bool {
+  @counts_in_multiples(facts, modulus) and @value() != modulus * (@value() / modulus)
+}
+
 pub fn WeightedSum.leaves_remainder(self, facts: Facts, modulus: Int) -> Bool {
+  claim result == @contradicts_by_remainder(facts, modulus)
   claim if result { facts.is_impossible() }
 
   if modulus <= 0 or is_multiple(@total(), modulus) { return false }
