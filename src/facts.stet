@@ -10,17 +10,35 @@ pub const zero: Integer = Integer.from_int(0)
 // The people who saw any one of some combinations. The name is how the user wrote it.
 pub data Group { members: List<Bool>, name: Text = "" }
 
+// The people in this combination saw the channel at this position.
+pub spec fn saw(combination: Int, channel: Int) -> Bool {
+  combination >= 0 and channel >= 0 and (combination >> channel) & 1 == 1
+}
+
 pub fn Group.of(combinations: Size, is_member: fn(Size) -> Bool) -> Group {
   Group { members: List.filled_by(combinations, is_member) }
 }
 
 // The people who saw all of a combination's channels, and perhaps others too.
 pub fn Group.overlap(combinations: Size, channels: Size) -> Group {
+  require combinations <= 1 << max_channels, channels < combinations
+  claim every combination in 0..combinations {
+    result.includes(combination) == every channel in 0..max_channels {
+      if saw(channels, channel) { saw(combination, channel) }
+    }
+  }
+
   Group.of(combinations, combination => combination & channels == channels)
 }
 
 // The people who saw from `fewest` to `most` channels.
 pub fn Group.frequency(combinations: Size, fewest: Int, most: Int) -> Group {
+  require combinations <= 1 << max_channels
+  claim every combination in 0..combinations {
+    result.includes(combination)
+      == (fewest <= range_list(0, max_channels).count(channel => saw(combination, channel)) <= most)
+  }
+
   Group.of(combinations, combination => fewest <= u64(combination).count_ones() <= most)
 }
 

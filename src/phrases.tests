@@ -1,3 +1,9 @@
+import random
+import ./phrase_model
+
+// These begin like keywords or like each other, or are words that a phrase also uses.
+const awkward_names: List<Text> = ["notes", "android", "or-1", "tv", "TV", "tv_é", "channels", "2"]
+
 fn members(phrase: Str) -> List<Int> {
   group = Channels.parse("a, b, c").parse_group(phrase)
   List.filled_by(8, at => Int(at)).filter(at => group.members[at])
@@ -26,8 +32,13 @@ test "each kind of phrase has the right combinations" {
 }
 
 test "a combination's description reads back as just that combination" {
-  combination = each(0..8)
-  expect members(Channels.parse("a, b, c").describe(combination)) == [combination]
+  for size in 1..=8 {
+    channels = Channels.parse(awkward_names[..size].join(","))
+    for combination in 0..1 << size {
+      expect channels.parse_group(channels.describe(combination)).members
+        == List.filled_by(1 << size, at => at == combination)
+    }
+  }
 }
 
 test "a phrase that could be read in two ways is refused" {
@@ -62,4 +73,90 @@ test "there are one to eight channels, each with its own one-word name" {
   expect Channels.parse(
     each("", "a,", "a, a", "paid search", "not", "a=b", "a,b,c,d,e,f,g,h,i")
   ) fails Mistake { .. }
+}
+
+// Expects that the phrase is refused just if the model refuses it, and else has the same members.
+fn check_against_model(names: [Text], words: [Text], text: Str) -> Bool {
+  group: Group? = Channels.parse(names.join(", ")).parse_group(text) catch _ { none }
+  expect (text, group?.members) == (text, phrase_model.members(names, words))
+  group is not none
+}
+
+test "every phrase of up to five words means what the model says, or both refuse it" {
+  set_time_limit(120s)
+  vocabulary: List<Text> = ["a", "b", "and", "or", "not", "only", "(", ")"]
+  var phrases: List<List<Text>> = [[]], accepted = 0
+  for _ in 0..5 {
+    phrases = phrases.flat_map(start => vocabulary.map(word => start + [word]))
+    accepted += phrases.count(words => check_against_model(["a", "b"], words, words.join(" ")))
+  }
+
+  expect accepted == 2 + 4 + 12 + 24 + 68  // These were counted by hand, for each length.
+}
+
+// Writes random phrases that follow the README, so each of them has to be accepted.
+type Writer { names: List<Text>, rng: random.Rng }
+
+fn Writer.one_of(edit self, choices: [Text]) -> Text { choices[@rng.below(choices.size)] }
+
+fn Writer.phrase(edit self, depth: Int) -> Text {
+  var parts = List<Text>()
+  kind = @one_of(["only", "and", "and", "or", "or"])
+  for left in reverse 0..1 + @rng.below(4) {
+    parts.push(
+      if kind == "only" {
+        @one_of(@names)
+      } else {
+        @part(depth, may_negate: kind == "and" or left == 0)
+      }
+    )
+  }
+
+  if kind == "only" { "only {parts.join(" and ")}" } else { parts.join(" {kind} ") }
+}
+
+fn Writer.part(edit self, depth: Int, may_negate: Bool) -> Text {
+  match @rng.below(10) {
+    0..=1 if depth > 0 => "( {@phrase(depth - 1)} )"
+    2..=3 if may_negate => "{@one_of(["not", "no"])} {@part(depth, true)}"
+    4..=5 => {
+      limit = @one_of(["at least", "at most", "exactly"])
+      "{limit} {@rng.below(@names.size + 1)} {@one_of(["channel", "channels"])}"
+    }
+    6 => @one_of(["everyone", "reached"])
+    else => @one_of(@names)
+  }
+}
+
+// Separates words by varied white space, and leaves out some of it beside parentheses.
+fn Writer.spaced(edit self, words: [Text]) -> Text {
+  var text = words.map(word => word + @one_of([" ", " ", "  ", "\t"])).join("")
+  for (loose, tight) in [("( ", "("), (" (", "("), (") ", ")"), (" )", ")")] {
+    if @rng.below(2) == 0 { text = text.replace(loose, tight) }
+  }
+
+  text
+}
+
+test "phrases about one to eight channels mean what the model says, even with a slip" (seed: u32) {
+  set_time_limit(120s)
+  var writer = Writer { names: awkward_names, rng: random.new(seed) }
+  writer.rng.shuffle(edit writer.names)
+  for size in reverse 1..9 {
+    writer.names.truncate(size)
+    names = copy writer.names
+    words = writer.phrase(2).split(' ').map(word => copy word)
+    expect check_against_model(names, words, writer.spaced(words))
+
+    at = writer.rng.below(words.size)
+    wrong =
+      writer.one_of(keywords + awkward_names + ["(", ")", "least", "most", "0", "8", "9", ","])
+    for slipped in [
+      words[..at] + words[at + 1..],
+      words[..at] + [wrong] + words[at..],
+      words[..at] + [wrong] + words[at + 1..],
+    ] {
+      _ = check_against_model(names, slipped, writer.spaced(slipped))
+    }
+  }
 }
