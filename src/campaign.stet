@@ -9,12 +9,81 @@ pub data Campaign { channels: Channels, facts: Facts, questions: List<Group> }
 const no_channels = "begin by listing the channels, as in \"channels: email, webinar\""
 const stray_break = "there's a line break here that isn't LF or CR LF, such as a lone CR"
 
-pub fn parse(text: Str) -> Campaign {
+spec fn is_number_for(text: [u8], people: Integer) -> Bool {
+  digits = text.replace(",", "")
+  digits.size > 0
+    and (every digit in digits { '0' <= digit <= '9' })
+    and people.value() == value_of_digits(digits, 10)
+}
+
+// The content is the count's phrase, its relation and its number, with nothing left over.
+spec fn states(content: Str, count: Count, channels: Channels) -> Bool {
+  content.cut_text(count.relation.symbol) is (phrase, some(number))
+    and (channels.parse_group(phrase) returns group and group == count.group)
+    and is_number_for(number.trim(), count.people)
+}
+
+spec fn asks(content: Str, question: Group, channels: Channels) -> Bool {
+  content.strip_prefix("?") is some(phrase)
+    and (channels.parse_group(phrase) returns group and group == question)
+}
+
+spec fn lists(content: Str, channels: Channels) -> Bool {
+  content.strip_prefix("channels:") is some(names)
+    and (Channels.parse(names) returns listed and listed == channels)
+}
+
+spec fn Campaign.has_line(self, content: Str, line: Int) -> Bool {
+  (any count in @facts.counts { count.line == line and states(content, count, @channels) })
+    or any question in @questions { asks(content, question, @channels) }
+}
+
+// Each line is blank, or lists the channels, or has become a count or a question.
+spec fn Campaign.skips_none_of(self, lines: [Str]) -> Bool {
+  every index, line in lines {
+    content_of(line).is_empty()
+      or lists(content_of(line), @channels)
+      or @has_line(content_of(line), index + 1)
+  }
+}
+
+// Each count is what its line says.
+spec fn Campaign.adds_no_count_to(self, lines: [Str]) -> Bool {
+  every count in @facts.counts {
+    count.line is some(line)
+      and 1 <= line <= lines.size
+      and states(content_of(lines[line - 1]), count, @channels)
+  }
+}
+
+fn content_of(line: Str) -> Str {
+  // All that's left out is a comment, and white space at the ends.
+  claim result == line.bytes[..line.bytes.find_where(byte => byte == '#') else line.size].trim()
+
+  line.cut('#').0.trim()
+}
+
+pub fn parse(text: Str) -> Campaign { parse_lines(text.trim_prefix("\u{feff}").lines()) }
+
+fn parse_lines(lines: [Str]) -> Campaign {
+  claim if succeeds {
+    result.skips_none_of(lines) and result.adds_no_count_to(lines)
+  }
+
+  claim if succeeds { result.facts.combinations == result.channels.combinations() }
+
   var campaign: Campaign? = none
-  for index, line in text.trim_prefix("\u{feff}").lines() {
+  for index, line in lines {
+    invariant match campaign {
+      none => every earlier in lines[..index] { content_of(earlier).is_empty() }
+      some(so_far) => so_far.skips_none_of(lines[..index])
+        and so_far.adds_no_count_to(lines)
+        and so_far.facts.combinations == so_far.channels.combinations()
+    }
+
     if has_stray_break(line) { fail Mistake { message: "line {index + 1}: {stray_break}" } }
 
-    content = line.cut('#').0.trim()
+    content = content_of(line)
     if content.is_empty() { continue }
 
     {
@@ -52,6 +121,14 @@ pub fn Campaign.ask(edit self, question: Str) {
 }
 
 fn Campaign.add_line(edit self, content: Str, line: Int) {
+  claim if succeeds { @has_line(content, line) }
+  claim @channels == old @channels and @facts.combinations == old @facts.combinations
+  claim every question in old @questions { @questions.has(question) }
+  claim every count in old @facts.counts { @facts.counts.has(count) }
+  claim every count in @facts.counts {
+    (old @facts.counts).has(count) or (count.line == line and states(content, count, @channels))
+  }
+
   if content.strip_prefix("?") is some(question) { return @ask(question) }
   if content.starts_with("channels:") {
     fail Mistake { message: "the channels are already listed" }
@@ -71,6 +148,8 @@ fn Campaign.add_line(edit self, content: Str, line: Int) {
 
 // Commas have to separate thousands, so that 1,5 isn't taken for 15.
 fn parse_people(text: Str) -> Integer {
+  claim if succeeds { is_number_for(text, result) }
+
   digits = text.replace(",", "")
   if big.Nat.parse_decimal(digits, system.no_limit) is some(people) {
     if text == digits or text == people.decimal().with_commas() { return people.to_integer() }
