@@ -1,20 +1,22 @@
 #!/usr/bin/env python3
-"""Runs the built program, $PROGRAM, on eight channels, and checks its report as a reader would.
+"""Runs the built program, $PROGRAM, on up to eight channels, and checks its report as a reader would.
 
 Each campaign's counts are taken from a hidden audience. The audit uses only the printed text, and
-its own idea of what each phrase means.
+its own idea of what each phrase means. A person is the set of channels that they saw.
 """
 import math
+import operator
 import os
 import random
 import re
 import subprocess
 import time
+from collections import Counter, namedtuple
 from fractions import Fraction
 from itertools import combinations
 
 CHANNELS = "email webinar search social video radio print events".split()
-COMBINATIONS = [frozenset(seen) for size in range(9) for seen in combinations(CHANNELS, size)]
+RELATIONS = {"=": operator.eq, "<=": operator.le, ">=": operator.ge}
 QUESTIONS = {
     "reached": lambda seen: len(seen) > 0,
     "webinar and no email": lambda seen: "webinar" in seen and "email" not in seen,
@@ -22,102 +24,247 @@ QUESTIONS = {
     "only search": lambda seen: seen == {"search"},
 }
 
+Count = namedtuple("Count", "phrase group relation people")
+Campaign = namedtuple("Campaign", "channels counts questions")
 
-def overlap(phrase):
-    channels = set(phrase.split(" and "))
-    return lambda seen: channels <= seen
+# How often each kind of thing has been audited, to show that the campaigns reach them all.
+audited = Counter()
+
+
+def subsets(channels):
+    return [frozenset(seen) for size in range(len(channels) + 1) for seen in combinations(channels, size)]
 
 
 def size_of(group, audience):
     return sum(people for seen, people in audience.items() if group(seen))
 
 
+def run(campaign):
+    lines = ["channels: " + ", ".join(campaign.channels)]
+    lines += [f"{count.phrase} {count.relation} {count.people}" for count in campaign.counts]
+    lines += ["? " + question for question in campaign.questions]
+    return subprocess.run([os.environ["PROGRAM"]], input="\n".join(lines), text=True, capture_output=True)
+
+
+# Reading a report
+
+
+def read(pattern, text):
+    """The pattern has to match all of the text, so that nothing is printed without being audited."""
+    match = re.fullmatch(pattern, text, re.S)
+    assert match, (pattern, text)
+    return match.groups()
+
+
+def written(value):
+    return f"{value.numerator:,}" + (f"/{value.denominator:,}" if value.denominator > 1 else "")
+
+
 def number(text):
-    return Fraction(text.replace(",", ""))
+    value = Fraction(text.replace(",", ""))
+    assert text.removeprefix("+") == written(value), text
+    return value
 
 
-def hidden_audience(rng, scale):
+def read_count(text, campaign):
+    """Returns the line of a quoted count, and the count that's really on that line."""
+    line, statement = read(r"line (\d+): (.*)", text)
+    assert int(line) >= 2, text
+    count = campaign.counts[int(line) - 2]
+    assert statement == f"{count.phrase} {count.relation} {count.people:,}", text
+    return int(line), count
+
+
+def read_person(phrase, campaign):
+    seen = frozenset() if phrase == "not reached" else frozenset(read("only (.*)", phrase)[0].split(" and "))
+    assert seen <= set(campaign.channels), phrase
+    return seen
+
+
+def read_sum(rows, campaign, sign):
+    """Returns a printed sum's total, and how many times it counts each person.
+
+    The sum is used as an upper limit if `sign` is 1, and as a lower one if it's -1.
+    """
+    total, times = Fraction(0), dict.fromkeys(subsets(campaign.channels), 0)
+    for row in rows.splitlines():
+        weight, people, quoted = read(r" +([+-]\S+) x +(\S+)  (line .*)", row)
+        weight, (_, count) = number(weight), read_count(quoted, campaign)
+        assert number(people) == count.people, row
+        assert count.relation in ("=", "<=" if sign * weight > 0 else ">="), row
+        total += weight * count.people
+        for seen in filter(count.group, times):
+            times[seen] += weight
+        audited.update(word for word in re.findall(r"\w+", count.phrase) + [count.relation])
+    return total, times
+
+
+def read_example(rows, campaign):
+    """Returns a printed audience, which has to be of whole people and fit every count."""
+    example = {}
+    for row in [] if rows == "  nobody at all\n" else rows.splitlines():
+        people, phrase = read(r" +([\d,]+)  (.*)", row)
+        seen = read_person(phrase, campaign)
+        assert seen not in example, rows
+        example[seen] = number(people)
+    for count in campaign.counts:
+        assert RELATIONS[count.relation](size_of(count.group, example), count.people), (count, rows)
+    return example
+
+
+def audit_bound(text, sign, campaign, group, hidden):
+    """Returns the bound as the summary should show it."""
+    side, direction = ("most", "down") if sign == 1 else ("least", "up")
+    printed, argument, witness, rows = read(rf"At {side} (\S+), (.*?)\n(\w[^\n]*):\n(.+)", text)
+    bound = number(printed)
+    terms = read(r"by this sum:\n(.*\n)  = .*", argument)[0] if argument.startswith("by") else ""
+    total, times = read_sum(terms, campaign, sign)
+    assert all(sign * times[seen] >= sign * group(seen) for seen in times), text
+    assert sign * bound == math.floor(sign * total), text
+    assert sign * size_of(group, hidden) <= sign * bound, text
+
+    rounding = "" if total == bound else f", which rounds {direction} to {printed}"
+    by_sum = f"by this sum:\n{terms}  = {written(total)}{rounding}"
+    assert argument == (by_sum if terms else "whatever the counts (the empty sum)."), text
+    audited[f"rounded {direction}"] += total != bound
+
+    size = size_of(group, read_example(rows, campaign))
+    if size == bound:
+        assert witness == "Attainable, as in this audience", text
+        return f"at {side} {printed}"
+    assert witness == f"Unconfirmed. The nearest audience that was found has {written(size)}", text
+    return f"at {side} {printed} (unconfirmed)"
+
+
+def audit_no_bound(text, campaign, group):
+    (phrase,) = read(r'No upper bound, since no count limits "(.*)"\.\n', text)
+    seen = read_person(phrase, campaign)
+    assert group(seen), text
+    assert all(count.relation == ">=" for count in campaign.counts if count.group(seen)), text
+    audited["no upper bound"] += 1
+    return "with no upper bound"
+
+
+def audit_answers(campaign, hidden):
+    """Returns how many bounds are unconfirmed."""
+    result = run(campaign)
+    assert result.returncode == 0 and result.stderr == "", result
+    summary, *sections = re.split(r"\n== (.*) ==\n", result.stdout)
+    assert sections[::2] == list(campaign.questions), result
+    expected = ""
+    for (question, group), section in zip(campaign.questions.items(), sections[1::2]):
+        lower, upper = read(r"(.*?\n)\n(.*)", section)
+        fewest = audit_bound(lower, -1, campaign, group, hidden)
+        if upper.startswith("No"):
+            most = audit_no_bound(upper, campaign, group)
+        else:
+            most = audit_bound(upper, 1, campaign, group, hidden)
+        expected += f"{question}: {fewest}, {most}\n"
+    assert summary == expected, result
+    return summary.count("unconfirmed")
+
+
+# Making up campaigns
+
+
+def hidden_audience(rng, scale, channels):
     """Mixes three segments, each with its own chance of seeing each channel."""
-    audience = dict.fromkeys(COMBINATIONS, 0)
+    audience = dict.fromkeys(subsets(channels), 0)
     for _ in range(3):
-        chances = {channel: rng.uniform(0.05, 0.7) for channel in CHANNELS}
-        for seen in COMBINATIONS:
+        chances = {channel: rng.uniform(0.05, 0.7) for channel in channels}
+        for seen in audience:
             share = math.prod(p if name in seen else 1 - p for name, p in chances.items())
             audience[seen] += int(share * scale + rng.random())
     return audience
 
 
-def run(counts):
-    lines = ["channels: " + ", ".join(CHANNELS)]
-    lines += [f"{phrase} = {people}" for phrase, people in counts.items()]
-    lines += ["? " + question for question in QUESTIONS]
-    return subprocess.run([os.environ["PROGRAM"]], input="\n".join(lines), text=True, capture_output=True)
+def overlap(channels):
+    return " and ".join(channels), set(channels).issubset
 
 
-def read_sum(text, counts):
-    """Returns a printed sum's total, and how many times it counts each combination."""
-    total, times = 0, dict.fromkeys(COMBINATIONS, 0)
-    for weight, people, line, phrase in re.findall(r"(\S+) x +(\S+)  line (\d+): (.*) =", text):
-        assert list(counts.items())[int(line) - 2] == (phrase, number(people))
-        total += number(weight) * number(people)
-        for seen in filter(overlap(phrase), COMBINATIONS):
-            times[seen] += number(weight)
-    printed = re.search(r"^  = (\S+?)(,? |$)", text, re.M)
-    assert total == (number(printed[1]) if printed else 0)
-    return total, times
+def random_part(rng, channels, depth):
+    """Returns a phrase that can be joined to others, and the test of who is in its group."""
+    kind, n = rng.random(), rng.randint(0, len(channels))
+    if kind < 0.2 and depth > 0:
+        phrase, group = random_phrase(rng, channels, depth - 1)
+        return f"({phrase})", group
+    if kind < 0.35:
+        words, relation = rng.choice([("exactly", "="), ("at most", "<="), ("at least", ">=")])
+        return f"{words} {n} channel{'s' * (n != 1)}", lambda seen: RELATIONS[relation](len(seen), n)
+    if kind < 0.45:
+        return rng.choice([("everyone", lambda seen: True), ("reached", QUESTIONS["reached"])])
+    return overlap([rng.choice(channels)])
 
 
-def audit_bound(text, counts, group, hidden):
-    """Returns the bound as the summary should show it."""
-    side, printed = re.match(r"At (least|most) (\S+),", text).groups()
-    sign, bound = (1 if side == "most" else -1), number(printed)
-    total, times = read_sum(text, counts)
-    assert all(sign * times[seen] >= sign * group(seen) for seen in COMBINATIONS)
-    assert sign * bound == math.floor(sign * total)
-    assert sign * size_of(group, hidden) <= sign * bound
+def random_phrase(rng, channels, depth=1):
+    if rng.random() < 0.15:
+        only = rng.sample(channels, rng.randint(1, min(len(channels), 3)))
+        return "only " + " and ".join(only), lambda seen: seen == set(only)
 
-    rows = re.findall(r"^ +([\d,]+)  only (.*)", text, re.M)
-    example = {frozenset(phrase.split(" and ")): number(people) for people, phrase in rows}
-    assert all(size_of(overlap(phrase), example) == people for phrase, people in counts.items())
-    is_attained = size_of(group, example) == bound
-    assert ("Attainable" in text) == is_attained
-    return printed if is_attained else printed + " (unconfirmed)"
+    joiner, combine = rng.choice([(" and ", all), (" or ", any)])
+    parts = [random_part(rng, channels, depth) for _ in range(rng.randint(1, 3))]
+    for at, (phrase, group) in enumerate(parts):
+        if rng.random() < 0.3 and (combine is all or at == len(parts) - 1):
+            parts[at] = f"{rng.choice(['not', 'no'])} {phrase}", lambda seen, group=group: not group(seen)
+    return joiner.join(phrase for phrase, _ in parts), lambda seen: combine(group(seen) for _, group in parts)
 
 
-def audit(seed, scale, overlaps, unconfirmed=0):
+def mixed_campaign(rng, channels, scale):
+    """Returns a campaign with every kind of count, and an audience that fits it."""
+    hidden, counts = hidden_audience(rng, scale, channels), []
+    for _ in range(rng.randint(1, 14)):
+        phrase, group = random_phrase(rng, channels)
+        relation, side = rng.choice([("=", 0), ("<=", 1), (">=", -1)])
+        people = max(size_of(group, hidden) + side * rng.randint(0, scale // 10), 0)
+        counts.append(Count(phrase, group, relation, people))
+    questions = {"reached": QUESTIONS["reached"], **dict(random_phrase(rng, channels) for _ in range(3))}
+    return Campaign(channels, counts, questions), hidden
+
+
+# The audits
+
+
+def audit_overlaps(seed, scale, overlaps, unconfirmed=0):
     """`overlaps` says how many overlaps of 2 channels are known, then of 3, and so on."""
     started, rng = time.monotonic(), random.Random(seed)
-    hidden, phrases = hidden_audience(rng, scale), list(CHANNELS)
-    for size, known in enumerate(overlaps, 2):
-        phrases += [" and ".join(each) for each in rng.sample(list(combinations(CHANNELS, size)), known)]
-    counts = {phrase: size_of(overlap(phrase), hidden) for phrase in phrases}
-
-    result = run(counts)
-    assert result.returncode == 0, result
-    summary, *sections = re.split(r"\n== .* ==\n", result.stdout)
-    expected = ""
-    for (question, group), section in zip(QUESTIONS.items(), sections, strict=True):
-        fewest, most = (audit_bound(text, counts, group, hidden) for text in section.split("\n\n"))
-        expected += f"{question}: at least {fewest}, at most {most}\n"
-    assert summary == expected
+    hidden, known = hidden_audience(rng, scale, CHANNELS), list(combinations(CHANNELS, 1))
+    for size, how_many in enumerate(overlaps, 2):
+        known += rng.sample(list(combinations(CHANNELS, size)), how_many)
+    counts = [Count(phrase, group, "=", size_of(group, hidden)) for phrase, group in map(overlap, known)]
+    campaign = Campaign(CHANNELS, counts, QUESTIONS)
+    assert audit_answers(campaign, hidden) == unconfirmed
     print(f"seed {seed}, {len(counts)} counts: {time.monotonic() - started:.1f}s")
-    assert summary.count("unconfirmed") == unconfirmed, summary
 
     # A slip of the keyboard in one overlap has to be among the counts that are named.
-    counts[phrases[-1]] += sum(hidden.values())
-    result = run(counts)
+    counts[-1] = counts[-1]._replace(people=counts[-1].people + sum(hidden.values()))
+    result = run(campaign)
     assert result.returncode == 1 and "At least" not in result.stdout, result
     _, contradiction = result.stdout.split("\n\n")
-    total, times = read_sum(contradiction, counts)
-    assert total < 0 <= min(times.values()) and f": {phrases[-1]} = " in contradiction
+    rows, printed = read(r".*0 or more:\n(.*\n)  = (\S+)\n", contradiction)
+    total, times = read_sum(rows, campaign, 1)
+    assert number(printed) == total < 0 <= min(times.values()) and f": {counts[-1].phrase} = " in rows
+
+
+def audit_mixed(seed):
+    """Returns how many bounds are unconfirmed."""
+    rng = random.Random(seed)
+    campaign, hidden = mixed_campaign(rng, CHANNELS[: seed % 8 + 1], rng.choice([3, 1000, 10**6, 10**20]))
+    return audit_answers(campaign, hidden)
 
 
 if __name__ == "__main__":
     for seed, scale in enumerate([30, 1000, 10**6, 10**9]):
-        audit(seed, scale, [6])
-        audit(seed, scale, [20, 6])
-        audit(seed, scale, [28])
-    audit(24, 5, [28], unconfirmed=1)
-    audit(11, 10**6, [28, 8], unconfirmed=1)
-    audit(4, 10**30, [28])
-    audit(5, 10**6, [28, 56, 70, 56, 28, 8, 1])
+        audit_overlaps(seed, scale, [6])
+        audit_overlaps(seed, scale, [20, 6])
+        audit_overlaps(seed, scale, [28])
+    audit_overlaps(24, 5, [28], unconfirmed=1)
+    audit_overlaps(11, 10**6, [28, 8], unconfirmed=1)
+    audit_overlaps(4, 10**30, [28])
+    audit_overlaps(5, 10**6, [28, 56, 70, 56, 28, 8, 1])
+
+    unconfirmed = [seed for seed in range(400) if audit_mixed(seed) > 0]
+    assert unconfirmed == [], unconfirmed
+
+    kinds = "= <= >= and or not no only everyone reached least most exactly".split()
+    for kind in kinds + ["rounded up", "rounded down", "no upper bound"]:
+        assert audited[kind] > 0, kind
