@@ -13,7 +13,7 @@ import subprocess
 import time
 from collections import Counter, namedtuple
 from fractions import Fraction
-from itertools import combinations
+from itertools import combinations, combinations_with_replacement
 
 CHANNELS = "email webinar search social video radio print events".split()
 RELATIONS = {"=": operator.eq, "<=": operator.le, ">=": operator.ge}
@@ -37,6 +37,10 @@ def subsets(channels):
 
 def size_of(group, audience):
     return sum(people for seen, people in audience.items() if group(seen))
+
+
+def fits(audience, counts):
+    return all(RELATIONS[count.relation](size_of(count.group, audience), count.people) for count in counts)
 
 
 def run(campaign):
@@ -107,8 +111,7 @@ def read_example(rows, campaign):
         seen = read_person(phrase, campaign)
         assert seen not in example, rows
         example[seen] = number(people)
-    for count in campaign.counts:
-        assert RELATIONS[count.relation](size_of(count.group, example), count.people), (count, rows)
+    assert fits(example, campaign.counts), rows
     return example
 
 
@@ -121,7 +124,7 @@ def audit_bound(text, sign, campaign, group, hidden):
     total, times = read_sum(terms, campaign, sign)
     assert all(sign * times[seen] >= sign * group(seen) for seen in times), text
     assert sign * bound == math.floor(sign * total), text
-    assert sign * size_of(group, hidden) <= sign * bound, text
+    assert all(sign * size_of(group, audience) <= sign * bound for audience in hidden), text
 
     rounding = "" if total == bound else f", which rounds {direction} to {printed}"
     by_sum = f"by this sum:\n{terms}  = {written(total)}{rounding}"
@@ -146,7 +149,7 @@ def audit_no_bound(text, campaign, group):
 
 
 def audit_answers(campaign, hidden):
-    """Returns how many bounds are unconfirmed."""
+    """`hidden` lists some audiences that fit. Returns how many bounds are unconfirmed."""
     result = run(campaign)
     assert result.returncode == 0 and result.stderr == "", result
     summary, *sections = re.split(r"\n== (.*) ==\n", result.stdout)
@@ -162,6 +165,49 @@ def audit_answers(campaign, hidden):
         expected += f"{question}: {fewest}, {most}\n"
     assert summary == expected, result
     return summary.count("unconfirmed")
+
+
+def audit_contradiction(text, campaign, everybody):
+    """Returns the lines that are named."""
+    quoted, argument = read(r"No audience fits:\n((?:  line [^\n]*\n)+)(.*)", text)
+    named = dict(read_count(row.strip(), campaign) for row in quoted.splitlines())
+    if argument == "Fractions of people could, but whole people can't.\n":
+        assert everybody and not any(fits(audience, named.values()) for audience in everybody), text
+        audited["by cases"] += 1
+        return set(named)
+
+    heading, rows, printed = read(r"(.*?):\n(.*\n)  = (\S+)\n", argument)
+    total, times = read_sum(rows, campaign, 1)
+    assert number(printed) == total, text
+    assert [int(line) for line in re.findall(r"line (\d+):", rows)] == list(named), text
+    if heading == "For any audience, this sum would be 0 or more":
+        assert total < 0 <= min(times.values()), text
+    else:
+        modulus = int(read(r"For whole people, this sum would be a multiple of (\d+)", heading)[0])
+        assert all(count.relation == "=" for count in named.values()), text
+        assert total % modulus != 0 and all(each % modulus == 0 for each in times.values()), text
+        audited["by remainder"] += 1
+    return set(named)
+
+
+def audit_contradictions(campaign, everybody=()):
+    """Returns the lines that each contradiction names.
+
+    An argument by cases isn't printed, so checking one takes `everybody`, a list of audiences to try.
+    """
+    result = run(campaign)
+    assert result.returncode == 1 and result.stderr == "", result
+    heading, *sections = re.split(r"(?<=\n)\n", result.stdout)
+    assert heading == "The counts contradict each other, so no question is answered.\n" and sections, result
+    found = [audit_contradiction(section, campaign, everybody) for section in sections]
+    named = set().union(*found)
+    assert len(named) == sum(map(len, found)), result
+    audited["several contradictions"] += len(found) > 1
+
+    # Without the lines that are named, the rest can be answered.
+    rest = [count for line, count in enumerate(campaign.counts, 2) if line not in named]
+    audit_answers(Campaign(campaign.channels, rest, {"reached": QUESTIONS["reached"]}), [])
+    return found
 
 
 # Making up campaigns
@@ -232,24 +278,67 @@ def audit_overlaps(seed, scale, overlaps, unconfirmed=0):
         known += rng.sample(list(combinations(CHANNELS, size)), how_many)
     counts = [Count(phrase, group, "=", size_of(group, hidden)) for phrase, group in map(overlap, known)]
     campaign = Campaign(CHANNELS, counts, QUESTIONS)
-    assert audit_answers(campaign, hidden) == unconfirmed
+    assert audit_answers(campaign, [hidden]) == unconfirmed
     print(f"seed {seed}, {len(counts)} counts: {time.monotonic() - started:.1f}s")
 
     # A slip of the keyboard in one overlap has to be among the counts that are named.
     counts[-1] = counts[-1]._replace(people=counts[-1].people + sum(hidden.values()))
-    result = run(campaign)
-    assert result.returncode == 1 and "At least" not in result.stdout, result
-    _, contradiction = result.stdout.split("\n\n")
-    rows, printed = read(r".*0 or more:\n(.*\n)  = (\S+)\n", contradiction)
-    total, times = read_sum(rows, campaign, 1)
-    assert number(printed) == total < 0 <= min(times.values()) and f": {counts[-1].phrase} = " in rows
+    (named,) = audit_contradictions(campaign)
+    assert len(counts) + 1 in named
 
 
 def audit_mixed(seed):
     """Returns how many bounds are unconfirmed."""
     rng = random.Random(seed)
     campaign, hidden = mixed_campaign(rng, CHANNELS[: seed % 8 + 1], rng.choice([3, 1000, 10**6, 10**20]))
-    return audit_answers(campaign, hidden)
+    return audit_answers(campaign, [hidden])
+
+
+def audit_slips(seed):
+    """Adds counts that each go against one that's there, and shuffles them in."""
+    rng = random.Random(seed)
+    campaign, _ = mixed_campaign(rng, CHANNELS[: seed % 8 + 1], rng.choice([1000, 10**6, 10**20]))
+    for count in rng.sample(campaign.counts, min(len(campaign.counts), 3)):
+        if count.relation != ">=":
+            campaign.counts.append(count._replace(relation=">=", people=count.people + rng.choice([1, 123_456])))
+        elif count.people > 0:
+            campaign.counts.append(count._replace(relation="<=", people=rng.randrange(count.people)))
+        else:
+            campaign.counts.append(Count("email and no email", lambda seen: False, "=", 1))
+    rng.shuffle(campaign.counts)
+    audit_contradictions(campaign)
+
+
+def audit_halves(seed):
+    """Takes counts from a few half people, and compares the report with a list of every audience."""
+    rng, channels, most = random.Random(seed), CHANNELS[:3], 3
+    halves = Counter(rng.sample(subsets(channels), rng.randint(3, 2 * most)))
+    counts = [Count("everyone", lambda seen: True, "<=", most)]
+    for phrase, group in (random_phrase(rng, channels) for _ in range(20)):
+        if size_of(group, halves) % 2 == 0:
+            counts.append(Count(phrase, group, rng.choice(["=", "=", "<=", ">="]), size_of(group, halves) // 2))
+
+    # These are all the audiences under the cap, and those with one person more.
+    people = (combinations_with_replacement(subsets(channels), size) for size in range(most + 2))
+    everybody = [Counter(audience) for of_a_size in people for audience in of_a_size]
+    campaign = Campaign(channels, counts, QUESTIONS)
+    if fitting := [audience for audience in everybody if fits(audience, counts)]:
+        audited["unconfirmed"] += audit_answers(campaign, fitting)
+    else:
+        audit_contradictions(campaign, everybody)
+
+
+def audit_odd_total():
+    """Each person is counted an even number of times, and yet the counts add up to an odd number."""
+    counts = [
+        Count(f"{name} and no social", lambda seen, name=name: name in seen and "social" not in seen, "=", 10**6)
+        for name in CHANNELS[:3]
+    ]
+    counts += [
+        Count("exactly 1 channel and no social", lambda seen: len(seen) == 1 and "social" not in seen, "=", 10**6 + 1),
+        Count("only email and webinar and search", lambda seen: seen == set(CHANNELS[:3]), "=", 0),
+    ]
+    assert audit_contradictions(Campaign(CHANNELS[:4], counts, QUESTIONS)) == [{2, 3, 4, 5, 6}]
 
 
 if __name__ == "__main__":
@@ -265,6 +354,12 @@ if __name__ == "__main__":
     unconfirmed = [seed for seed in range(400) if audit_mixed(seed) > 0]
     assert unconfirmed == [], unconfirmed
 
+    for seed in range(200):
+        audit_slips(seed)
+        audit_halves(seed)
+    audit_odd_total()
+
     kinds = "= <= >= and or not no only everyone reached least most exactly".split()
-    for kind in kinds + ["rounded up", "rounded down", "no upper bound"]:
+    kinds += ["rounded up", "rounded down", "no upper bound", "unconfirmed"]
+    for kind in kinds + ["by cases", "by remainder", "several contradictions"]:
         assert audited[kind] > 0, kind
