@@ -48,6 +48,15 @@ test "a whole bound that only fractions reach isn't attainable" {
   expect answer.fewest.witness is :nearest(_) and answer.fewest.example_size(group([7])) == 1
 }
 
+test "an audience that misses a bound by one is preferred to one that's known already" {
+  facts = halves_or_one()
+  var settled = Tableau.new(facts, [1; 8])
+  var known: Example? = samples.example([2, 0, 0, 0, 0, 0, 0, 1])
+  expect settled.settle() is none
+  fewest = find_extreme(facts, settled, edit known, group([0, 7]), :lower)
+  expect fewest.bound.people.is_zero() and fewest.example_size(group([0, 7])) == 1
+}
+
 test "a question whose rounded bounds would cross shows a contradiction" {
   facts = Facts {
     combinations: 8,

@@ -1,5 +1,7 @@
+import big { Integer }
 import ./model
 import ./samples { Drawn, count, drawn_facts, triangle, two_channels }
+import ./sums { Term, WeightedSum }
 
 fn named(counts: List<Count>) -> List<List<Count>> {
   :contradictory(found) = judge(Facts { combinations: 8, counts }, []) else return []
@@ -27,6 +29,16 @@ test "a count of people who can't exist is named alone" {
 test "counts that only half people fit are named" {
   counts = triangle(:exactly, 7).counts
   expect named(counts + [count([0], :exactly, 3)]) == [counts]
+}
+
+test "a count that an argument about whole people uses, but doesn't need, isn't named" {
+  needed = triangle(:exactly, 7)
+  spare = count([0], :exactly, 3)
+  terms = needed.counts.map(each => Term { weight: Integer.from_int(1), count: each })
+    + [Term { weight: Integer.from_int(2), count: spare }]
+  refutation = Refutation.by_remainder(WeightedSum { terms }, 2)
+  expect refutation.refutes(needed.assuming(spare))
+  expect narrowed(needed.assuming(spare), refutation, []).named == needed
 }
 
 test "the verdict is the model's, and the counts that aren't named agree" (drawn: List<Drawn>) {

@@ -145,6 +145,42 @@ test "a search that gives up says so, and calls nothing attainable" with scenari
   })
 }
 
+// The search alone gives up on each of these, so each needs its own kind of suspect.
+test "half a person in a question, a number of channels or an overlap is a contradiction"
+    with scenarios {
+  in_question = odd_counts + "only a and b and c <= 0\n? exactly 2 channels and no d"
+  in_two_channels = odd_counts + "only a and b and c <= 0\nd and at least 2 channels <= 0"
+  in_channel_d = """
+    channels: a, b, c, d
+    a and not (only a and b and c) = 1,000,000
+    b and not (only a and b and c) = 1,000,000
+    c and not (only a and b and c) = 1,000,000
+    exactly 1 channel = 1,000,001
+    exactly 2 channels or (d and not exactly 3 channels) <= 0
+    """
+  with_tool(() => {
+    result = run_command("", input: each(in_question, in_two_channels, in_channel_d))
+    expect result.exit_code == 1
+    expect result.stdout.ends_with(" <= 0\nFractions of people could, but whole people can't.\n")
+  })
+}
+
+test "each --ask is answered once, after the file's questions" with scenarios {
+  summary = """
+    reached: at least 1,200, at most 1,500
+    webinar: at least 300, at most 300
+    only email: at least 900, at most 1,200
+    email: at least 1,200, at most 1,200
+
+    == reached ==
+    """
+  with_tool(() => {
+    result =
+      run_command("--ask 'only email' -a webinar -a email", input: two_channels + "? webinar")
+    expect result.stdout.starts_with(summary)
+  })
+}
+
 test "input that can't be read is refused" with scenarios {
   refusal = """
     reach: line 4: "radio" isn't one of the channels: email, webinar

@@ -16,6 +16,14 @@ test "four triples have to add up to a multiple of three" {
   expect refute(facts) is some(:by_remainder(_, 3))
 }
 
+test "groups that count each person five or seven times have to add up to a multiple of that" {
+  prime = each(5, 7)
+  all = List.filled_by(prime + 1, at => Int(at))
+  counts = all.map(left_out => count(all.filter(at => at != left_out), :exactly, 100 * prime + 1))
+  expect refute(Facts { combinations: 8, counts }) is some(:by_remainder(_, modulus))
+    and modulus == prime
+}
+
 test "an inequality has no remainder" {
   facts = triangle(:at_most, 1)
   sum = WeightedSum {
