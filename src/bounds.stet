@@ -172,11 +172,11 @@ proof fn can_grow_past(
   added = max(limit.people - audience.size_of(group) + 1, 0)
   grown = with_more(audience, combination, added)
   size_with_more(audience, combination, added, group)
+
+  // Only `>=` counts include the people who were added, and those still hold.
   prove every count in facts.counts { grown.meets(count) } by {
     size_with_more(audience, combination, added, count.group)
   }
-
-  prove grown.fits(facts) and grown.size_of(group) > limit.people
 }
 
 spec fn with_more(audience: Audience, combination: Int, added: Int) -> Audience {

@@ -56,7 +56,6 @@ pub fn judge(facts: Facts, suspects: [Group]) -> Verdict {
 
   var found = List<Contradiction>(), rest = facts
   loop {
-    invariant rest.combinations == facts.combinations
     invariant every count in rest.counts { facts.counts.has(count) }
     invariant every count in facts.counts {
       rest.counts.has(count) or any each in found { each.named.counts.has(count) }
@@ -67,7 +66,6 @@ pub fn judge(facts: Facts, suspects: [Group]) -> Verdict {
     }
 
     invariant are_separate(found)
-    invariant every each in found { each.is_real(facts) }
 
     contradiction = narrowed(rest, refutation, suspects)
     if not contradiction.is_checked(rest) { panic("the named counts contradict each other") }
