@@ -131,6 +131,27 @@ test "an odd total that has to be even is a contradiction" with scenarios {
   })
 }
 
+// Everyone else saw 2 or 4 channels, so what's left of the totals has to be even. It's 15,001.
+test "an odd total is a contradiction when nobody is left who could make it up" with scenarios {
+  input = """
+    channels: email, webinar, search, social, video, radio
+    email = 12,000
+    webinar = 3,000
+    search = 5,000
+    social = 8,000
+    video = 4,000
+    radio = 6,001
+    exactly 1 channel = 20,000
+    exactly 3 channels = 1,000
+    at least 5 channels = 0
+    """
+  with_tool(() => {
+    result = run_command("", input: input)
+    expect result.exit_code == 1
+    expect result.stdout.count("\n  line ") == 9
+  })
+}
+
 // An inequality has no remainder, and the group that's trapped between two numbers isn't a suspect.
 test "a search that gives up says so, and calls nothing attainable" with scenarios {
   input = odd_counts + "only a and b and c <= 0"
