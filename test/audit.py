@@ -30,6 +30,9 @@ Campaign = namedtuple("Campaign", "channels counts questions")
 # How often each kind of thing has been audited, to show that the campaigns reach them all.
 audited = Counter()
 
+# This stands for a list of every audience, where there are too many to list.
+TOO_MANY = object()
+
 
 def subsets(channels):
     return [frozenset(seen) for size in range(len(channels) + 1) for seen in combinations(channels, size)]
@@ -167,12 +170,20 @@ def audit_answers(campaign, hidden):
     return summary.count("unconfirmed")
 
 
+def audit_all_needed(named, campaign):
+    """Without any one of the lines that are named, whole people fit the others."""
+    for dropped in named:
+        audit_answers(reach_campaign(campaign.channels, [named[line] for line in named if line != dropped]), [])
+
+
 def audit_contradiction(text, campaign, everybody):
     """Returns the lines that are named."""
     quoted, argument = read(r"No audience fits:\n((?:  line [^\n]*\n)+)(.*)", text)
     named = dict(read_count(row.strip(), campaign) for row in quoted.splitlines())
     if argument == "Fractions of people could, but whole people can't.\n":
-        assert everybody and not any(fits(audience, named.values()) for audience in everybody), text
+        if everybody is not TOO_MANY:
+            assert everybody and not any(fits(audience, named.values()) for audience in everybody), text
+        audit_all_needed(named, campaign)
         audited["by cases"] += 1
         return set(named)
 
@@ -186,6 +197,7 @@ def audit_contradiction(text, campaign, everybody):
         modulus = int(read(r"For whole people, this sum would be a multiple of (\d+)", heading)[0])
         assert all(count.relation == "=" for count in named.values()), text
         assert total % modulus != 0 and all(each % modulus == 0 for each in times.values()), text
+        audit_all_needed(named, campaign)
         audited["by remainder"] += 1
     return set(named)
 
@@ -206,11 +218,15 @@ def audit_contradictions(campaign, everybody=()):
 
     # Without the lines that are named, the rest can be answered.
     rest = [count for line, count in enumerate(campaign.counts, 2) if line not in named]
-    audit_answers(Campaign(campaign.channels, rest, {"reached": QUESTIONS["reached"]}), [])
+    audit_answers(reach_campaign(campaign.channels, rest), [])
     return found
 
 
 # Making up campaigns
+
+
+def reach_campaign(channels, counts):
+    return Campaign(channels, counts, {"reached": QUESTIONS["reached"]})
 
 
 def hidden_audience(rng, scale, channels):
@@ -228,6 +244,11 @@ def overlap(channels):
     return " and ".join(channels), set(channels).issubset
 
 
+def frequency(words, n):
+    relation = {"exactly": "=", "at most": "<=", "at least": ">="}[words]
+    return f"{words} {n} channel{'s' * (n != 1)}", lambda seen: RELATIONS[relation](len(seen), n)
+
+
 def random_part(rng, channels, depth):
     """Returns a phrase that can be joined to others, and the test of who is in its group."""
     kind, n = rng.random(), rng.randint(0, len(channels))
@@ -235,8 +256,7 @@ def random_part(rng, channels, depth):
         phrase, group = random_phrase(rng, channels, depth - 1)
         return f"({phrase})", group
     if kind < 0.35:
-        words, relation = rng.choice([("exactly", "="), ("at most", "<="), ("at least", ">=")])
-        return f"{words} {n} channel{'s' * (n != 1)}", lambda seen: RELATIONS[relation](len(seen), n)
+        return frequency(rng.choice(["exactly", "at most", "at least"]), n)
     if kind < 0.45:
         return rng.choice([("everyone", lambda seen: True), ("reached", QUESTIONS["reached"])])
     return overlap([rng.choice(channels)])
@@ -265,6 +285,17 @@ def mixed_campaign(rng, channels, scale):
         counts.append(Count(phrase, group, relation, people))
     questions = {"reached": QUESTIONS["reached"], **dict(random_phrase(rng, channels) for _ in range(3))}
     return Campaign(channels, counts, questions), hidden
+
+
+def fixing(rng, phrase, group, hidden):
+    """Returns counts that leave a group just one size, in one of the ways to say so."""
+    others = f"reached and not {phrase}", lambda seen: len(seen) > 0 and not group(seen)
+    ways = [
+        [(phrase, group, "=")],
+        [(phrase, group, "<=")] + [(phrase, group, ">=")] * (size_of(group, hidden) > 0),
+        [("reached", QUESTIONS["reached"], "="), (*others, "=")],
+    ]
+    return [Count(phrase, group, relation, size_of(group, hidden)) for phrase, group, relation in rng.choice(ways)]
 
 
 # The audits
@@ -341,6 +372,27 @@ def audit_odd_total():
     assert audit_contradictions(Campaign(CHANNELS[:4], counts, QUESTIONS)) == [{2, 3, 4, 5, 6}]
 
 
+def audit_remainders(seed):
+    """Those who aren't counted saw a multiple of 2 or 3 channels, so no total can be off by one."""
+    rng = random.Random(seed)
+    channels, prime = CHANNELS[: rng.randint(4, 7)], rng.choice([2, 2, 3])
+    most, scale = rng.randint(4, len(channels)), rng.choice([3, 1000, 10**20])
+    sizes = [n for n in range(1, most + 1) if n % prime == 0 or rng.random() < 0.7]
+    hidden = {seen: rng.randint(0, scale) for seen in subsets(channels) if len(seen) in sizes}
+
+    totals = [overlap([name]) for name in channels]
+    counts = [Count(phrase, group, "=", size_of(group, hidden)) for phrase, group in totals]
+    fixed = [frequency("exactly", n) for n in range(1, most + 1) if n % prime != 0]
+    fixed += [frequency("at least", most + 1)] if most < len(channels) else []
+    for phrase, group in fixed:
+        counts += fixing(rng, phrase, group, hidden)
+    audit_answers(reach_campaign(channels, counts), [hidden])
+
+    counts[0] = counts[0]._replace(people=counts[0].people + 1)
+    (named,) = audit_contradictions(reach_campaign(channels, counts), TOO_MANY)
+    assert 2 in named, (seed, named)
+
+
 if __name__ == "__main__":
     for seed, scale in enumerate([30, 1000, 10**6, 10**9]):
         audit_overlaps(seed, scale, [6])
@@ -358,6 +410,8 @@ if __name__ == "__main__":
         audit_slips(seed)
         audit_halves(seed)
     audit_odd_total()
+    for seed in range(60):
+        audit_remainders(seed)
 
     kinds = "= <= >= and or not no only everyone reached least most exactly".split()
     kinds += ["rounded up", "rounded down", "no upper bound", "unconfirmed"]
