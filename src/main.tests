@@ -152,14 +152,35 @@ test "an odd total is a contradiction when nobody is left who could make it up" 
   })
 }
 
-// An inequality has no remainder, and the group that's trapped between two numbers isn't a suspect.
-test "a search that gives up says so, and calls nothing attainable" with scenarios {
-  input = odd_counts + "only a and b and c <= 0"
+test "a group that has at most nobody is as empty as one that has nobody" with scenarios {
   with_tool(() => {
-    result = run_command("", input: input)
+    result = run_command("", input: odd_counts + "only a and b and c <= 0")
+    expect result.exit_code == 1
+    expect result.stdout.ends_with(" <= 0\nFractions of people could, but whole people can't.\n")
+  })
+}
+
+// These leave half a person among those who saw four of a to e. It takes a remainder by 4 to see
+// that, and the search only tries primes.
+const uneven_fours = """
+  channels: a, b, c, d, e, f
+  a and no f = 1,000,000
+  b and no f = 1,000,000
+  c and no f = 1,000,000
+  d and no f = 1,000,000
+  e and no f = 1,000,000
+  exactly 1 channel and no f = 1,000,002
+  at least 2 channels and not exactly 4 channels and no f <= 0
+
+  """
+
+// The group that's trapped between two numbers isn't a suspect.
+test "a search that gives up says so, and calls nothing attainable" with scenarios {
+  with_tool(() => {
+    result = run_command("", input: uneven_fours)
     expect result.exit_code == 0 and result.stdout.starts_with("Fractions of people can fit")
     expect result.stdout.contains(
-      "\nreached: at least 2,000,001 (unconfirmed), with no upper bound\n"
+      "\nreached: at least 2,000,002 (unconfirmed), with no upper bound\n"
     )
     expect result.stdout.contains("Unconfirmed. No audience of whole people was found.\n")
     expect not result.stdout.contains("Attainable")
@@ -169,18 +190,20 @@ test "a search that gives up says so, and calls nothing attainable" with scenari
 // The search alone gives up on each of these, so each needs its own kind of suspect.
 test "half a person in a question, a number of channels or an overlap is a contradiction"
     with scenarios {
-  in_question = odd_counts + "only a and b and c <= 0\n? exactly 2 channels and no d"
-  in_two_channels = odd_counts + "only a and b and c <= 0\nd and at least 2 channels <= 0"
-  in_channel_d = """
-    channels: a, b, c, d
-    a and not (only a and b and c) = 1,000,000
-    b and not (only a and b and c) = 1,000,000
-    c and not (only a and b and c) = 1,000,000
-    exactly 1 channel = 1,000,001
-    exactly 2 channels or (d and not exactly 3 channels) <= 0
+  in_question = uneven_fours + "? exactly 4 channels and no f"
+  in_four_channels = uneven_fours + "f and at least 2 channels <= 0"
+  in_channel_f = """
+    channels: a, b, c, d, e, f
+    a and not (only a and b and c and d and e) = 1,000,000
+    b and not (only a and b and c and d and e) = 1,000,000
+    c and not (only a and b and c and d and e) = 1,000,000
+    d and not (only a and b and c and d and e) = 1,000,000
+    e and not (only a and b and c and d and e) = 1,000,000
+    exactly 1 channel = 1,000,002
+    (at least 2 channels or f) and not exactly 5 channels <= 0
     """
   with_tool(() => {
-    result = run_command("", input: each(in_question, in_two_channels, in_channel_d))
+    result = run_command("", input: each(in_question, in_four_channels, in_channel_f))
     expect result.exit_code == 1
     expect result.stdout.ends_with(" <= 0\nFractions of people could, but whole people can't.\n")
   })

@@ -32,3 +32,15 @@ test "half people are refuted only by both cases" {
   expect not Refutation.by_cases(split, high, high).refutes(facts)
   expect not low.refutes(facts)
 }
+
+test "a pin is refuted only by all three cases" {
+  facts = triangle(:exactly, 1)
+  pin = Pin { group: group([1]), people: zero }
+  fewer = by_sum([pin.fewer_case()], [1])
+  more = by_sum(facts.counts + [pin.more_case()], [1, -1, 1, -2])
+  exact = by_sum(facts.counts + [pin.exact_case()], [-1, 1, -1, 2])
+  expect Refutation.by_pin(pin, fewer, more, exact).refutes(facts)
+  expect not Refutation.by_pin(pin, more, more, exact).refutes(facts)
+  expect not Refutation.by_pin(pin, fewer, exact, exact).refutes(facts)
+  expect not Refutation.by_pin(pin, fewer, more, fewer).refutes(facts)
+}

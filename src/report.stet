@@ -104,7 +104,8 @@ pub fn of_contradictions(found: [Contradiction]) -> Text {
         text.add("For whole people, this sum would be a multiple of {modulus}:\n")
         text.add("{terms(sum, Integer.from_int(1))}  = {number(sum.total())}\n")
       }
-      :by_cases(_, _, _) => text.add("Fractions of people could, but whole people can't.\n")
+      :by_cases(_, _, _) | :by_pin(_, _, _, _) =>
+        text.add("Fractions of people could, but whole people can't.\n")
     }
   }
 

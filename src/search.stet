@@ -5,12 +5,15 @@
 // is fixed, so the same facts always give the same result.
 import random
 import ./facts { Count, Example, Facts, FractionalAudience, FractionalExample, Group, zero }
-import ./refutations { Refutation, Split }
+import ./refutations { Pin, Refutation, Split }
 import ./remainders
 import ./simplex { Fraction, Tableau }
 
 // How many times each attempt may split into cases.
 const attempt_splits: List<Size> = [40, 40, 40, 40, 80, 80, 160, 640]
+
+// Trying every pin costs about as much as this many attempts, so it waits until they've failed.
+const attempts_before_pins = 4
 
 // Each level holds a tableau, and attempts that go this deep seldom end.
 const max_split_depth = 100
@@ -55,6 +58,10 @@ fn propose(facts: Facts, suspects: [Group]) -> Finding {
     given_up = example
 
     // These arguments don't depend on luck, so once is enough.
+    if tried + 1 == attempts_before_pins and pinned_remainder(tableau) is some(refutation) {
+      return :refuted(refutation)
+    }
+
     if tried > 0 { continue }
     if remainders.refute(facts) is some(refutation) { return :refuted(refutation) }
     for group in suspects {
@@ -74,6 +81,38 @@ fn trap(settled: Tableau, group: Group) -> Refutation? {
   low = try contradiction_with(settled, split.low_case())
   high = try contradiction_with(settled, split.high_case())
   Refutation.by_cases(split, low, high)
+}
+
+// A pin whose group can have no other whole size, and why not.
+data Pinned { pin: Pin, fewer: Refutation, more: Refutation }
+
+// A remainder needs exact counts, and the facts may imply more of those than they state: a
+// combination that has no room for one person is at 0, and so is the slack of some inequalities.
+fn pinned_remainder(settled: Tableau) -> Refutation? {
+  facts = settled.facts
+  limits = facts.counts.filter(count => count.relation is not :exactly)
+  pins = limits.map(count => Pin { group: count.group, people: count.people })
+    + List.filled_by(facts.combinations, combination => Pin {
+      group: Group.of(facts.combinations, other => other == combination),
+      people: zero,
+    })
+
+  pinned = pins.filter_map(pin => {
+    more = try contradiction_with(copy settled, pin.more_case())
+    fewer = try contradiction_with(copy settled, pin.fewer_case())
+    Pinned { pin, fewer, more }
+  })
+
+  counts = facts.counts + pinned.map(each => each.pin.exact_case())
+  remainder = try remainders.refute(Facts { ..facts, counts })
+  var refutation = copy remainder
+  for each in pinned {
+    if remainder.relies_on(each.pin.exact_case()) {
+      refutation = Refutation.by_pin(each.pin, each.fewer, each.more, refutation)
+    }
+  }
+
+  refutation
 }
 
 fn contradiction_with(take tableau: Tableau, count: Count) -> Refutation? {

@@ -1,3 +1,4 @@
+import big { Integer }
 import ./model
 import ./samples { Drawn, count, drawn_facts, group, triangle }
 
@@ -26,19 +27,43 @@ test "an audience is found just if the model has one" (drawn: List<Drawn>) {
   }
 }
 
-// The totals count those who saw two channels twice, which leaves half a person among them.
+// The totals count those who saw two channels twice, which leaves half a person among them unless
+// somebody saw all three.
+fn odd_totals(others: [Count]) -> Facts {
+  totals: List<List<Int>> = [[1, 3, 5, 7], [2, 3, 6, 7], [4, 5, 6, 7]]
+  counts = totals.map(members => count(members, :exactly, 1_000_000))
+  Facts { combinations: 8, counts: counts + others }
+}
+
+test "a remainder can use a size that the counts fix without stating it" {
+  alone = count([1, 2, 4], :exactly, 1_000_001)
+  expect find_audience(odd_totals([alone])) is :found(_)
+  expect find_audience(odd_totals([alone, count([7], :at_most, 0)]))
+    is :refuted(:by_pin(_, _, _, _))
+
+  between = [count([1, 2, 4, 7], :at_most, 1_000_001), count([1, 2, 4, 7], :at_least, 1_000_001)]
+  expect find_audience(odd_totals(between)) is :refuted(:by_pin(_, _, _, _))
+}
+
+// The totals count those who saw four channels four times, which leaves half a person among them.
 test "a suspect shows a contradiction that the search alone gives up on" {
+  million = Integer.from_int(1_000_000)
+  fours = Group.frequency(32, 4, 4)
+  totals = List.filled_by(5, bit => Count {
+    group: Group.overlap(32, 1 << bit),
+    relation: :exactly,
+    people: million,
+  })
+
+  others = Group.of(32, at => u64(at).count_ones() is 2 | 3 | 5)
   facts = Facts {
-    combinations: 8,
-    counts: [
-      count([1, 3, 5, 7], :exactly, 1_000_000),
-      count([2, 3, 6, 7], :exactly, 1_000_000),
-      count([4, 5, 6, 7], :exactly, 1_000_000),
-      count([1, 2, 4], :exactly, 1_000_001),
-      count([7], :at_most, 0),
+    combinations: 32,
+    counts: totals + [
+      Count { group: Group.frequency(32, 1, 1), relation: :exactly, people: million.add_int(2) },
+      Count { group: others, relation: :at_most, people: zero },
     ],
   }
 
   expect find_audience(facts) is :undecided(_)
-  expect find_audience(facts, [group([1, 3]), group([3, 5, 6])]) is :refuted(_)
+  expect find_audience(facts, [Group.overlap(32, 3), fours]) is :refuted(_)
 }
