@@ -160,6 +160,35 @@ test "a group that has at most nobody is as empty as one that has nobody" with s
   })
 }
 
+// The totals leave 31 for those who saw 3 or 8 channels, so 5 saw three and 2 saw all eight. Those
+// two use up the overlap, and the other seven people are too few for the 8 left in c and d.
+test "a contradiction among a few people is named, even with eight channels" with scenarios {
+  set_time_limit(120s)
+  input = """
+    channels: a, b, c, d, e, f, g, h
+    a = 5
+    b = 4
+    c = 7
+    d = 5
+    e = 8
+    f = 5
+    g = 4
+    h = 5
+    c and d = 2
+    exactly 1 channel = 0
+    exactly 2 channels = 0
+    exactly 4 channels = 0
+    exactly 5 channels = 0
+    exactly 6 channels = 2
+    exactly 7 channels = 0
+    """
+  with_tool(() => {
+    result = run_command("", input: input)
+    expect result.exit_code == 1
+    expect result.stdout.count("\n  line ") == 15
+  })
+}
+
 // These leave half a person among those who saw four of a to e. It takes a remainder by 4 to see
 // that, and the search only tries primes.
 const uneven_fours = """
