@@ -11,6 +11,7 @@ import ./simplex { Fraction, Tableau }
 
 // How many times each attempt may split into cases.
 const attempt_splits: List<Size> = [40, 40, 40, 40, 80, 80, 160, 640]
+const last_resort_splits: Size = 160
 
 // Trying every pin costs about as much as this many attempts, so it waits until they've failed.
 const attempts_before_pins = 4
@@ -49,7 +50,7 @@ fn propose(facts: Facts, suspects: [Group]) -> Finding {
   var rng = random.new(1), given_up: FractionalExample? = none
   for tried, splits in attempt_splits {
     costs = List.filled_by(facts.combinations, _ => 1 + rng.below(1000))
-    var attempt = Attempt { facts, splits_left: splits }
+    var attempt = Attempt { suspects: [], splits_left: splits }
     var tableau = Tableau.new(facts, costs)
     if tableau.settle() is some(sum) { return :refuted(:by_sum(sum)) }
 
@@ -69,7 +70,13 @@ fn propose(facts: Facts, suspects: [Group]) -> Finding {
     }
   }
 
-  :undecided(given_up else panic("there's at least one attempt"))
+  if suspects.is_empty() {
+    return :undecided(given_up else panic("there's at least one attempt"))
+  }
+
+  // Among a few people, a suspect has few sizes to try, however many combinations it has.
+  var last_resort = Attempt { suspects, splits_left: last_resort_splits }
+  last_resort.explore(Tableau.new(facts, List.filled(facts.combinations, 1)), 0, edit rng)
 }
 
 // Refutes a settled tableau's facts if they leave the group no whole size.
@@ -120,7 +127,8 @@ fn contradiction_with(take tableau: Tableau, count: Count) -> Refutation? {
   Refutation.by_sum(try tableau.settle())
 }
 
-type Attempt { facts: read Facts, splits_left: Size }
+// It splits on single combinations only once all of its suspects have whole sizes.
+type Attempt { suspects: [Group], splits_left: Size }
 
 fn Attempt.explore(edit self, take tableau: Tableau, depth: Int, edit rng: random.Rng) -> Finding {
   if tableau.settle() is some(sum) { return :refuted(:by_sum(sum)) }
@@ -132,8 +140,15 @@ fn Attempt.explore(edit self, take tableau: Tableau, depth: Int, edit rng: rando
   if @splits_left == 0 or depth == max_split_depth { return :undecided(tableau.example()) }
   @splits_left -= 1
 
+  split = match @suspects.first_where(group => not tableau.size_of(group).is_whole()) {
+    some(group) => Split { group, people: tableau.size_of(group).floor() }
+    none => Split {
+      group: lookalikes(tableau.facts, combination),
+      people: people[combination].floor(),
+    }
+  }
+
   // The high case goes first. It places people for good, so it comes to an end much sooner.
-  split = Split { group: lookalikes(@facts, combination), people: people[combination].floor() }
   var high_tableau = copy tableau
   high_tableau.add(split.high_case())
   high = match @explore(high_tableau, depth + 1, edit rng) {
