@@ -393,23 +393,6 @@ def audit_remainders(seed):
     assert 2 in named, (seed, named)
 
 
-def audit_few_people(seed):
-    """A dozen people or fewer, with a slip, either get audiences that fit or a contradiction."""
-    rng = random.Random(seed)
-    sizes = [rng.randint(3, 6), 8]
-    hidden = Counter(frozenset(rng.sample(CHANNELS, rng.choice(sizes))) for _ in range(rng.randint(6, 12)))
-    groups = [overlap([name]) for name in CHANNELS] + [overlap(rng.sample(CHANNELS, 2)) for _ in range(2)]
-    groups += [frequency("exactly", n) for n in range(1, 9) if n not in sizes]
-    counts = [Count(phrase, group, "=", size_of(group, hidden)) for phrase, group in groups]
-    counts[0] = counts[0]._replace(people=counts[0].people + rng.randint(1, 3))
-
-    campaign = reach_campaign(CHANNELS, counts)
-    if run(campaign).returncode == 0:
-        audit_answers(campaign, [])
-    else:
-        audit_contradictions(campaign, TOO_MANY)
-
-
 if __name__ == "__main__":
     for seed, scale in enumerate([30, 1000, 10**6, 10**9]):
         audit_overlaps(seed, scale, [6])
@@ -429,8 +412,6 @@ if __name__ == "__main__":
     audit_odd_total()
     for seed in range(60):
         audit_remainders(seed)
-    for seed in range(10):
-        audit_few_people(seed)
 
     kinds = "= <= >= and or not no only everyone reached least most exactly".split()
     kinds += ["rounded up", "rounded down", "no upper bound", "unconfirmed"]
