@@ -2,7 +2,8 @@
 
 ## Open questions about the spec
 - A bound that's rounded inward may still be out of reach of whole people. The spec wants a weighted sum for every bound, so such a bound stays as it is, and just isn't called attainable.
-- Counts can fit fractions of people, and yet no whole ones. That's treated as a contradiction. Deciding it can take exponential time, so the search for it has a budget, and the report says so when that runs out.
+- Counts can fit fractions of people, and yet no whole ones. That's treated as a contradiction. Deciding it can take exponential time, so the search for it has a budget. When that runs out, the questions are answered after a warning, and the exit code is 0, though the counts may contradict each other (`uneven_fours` in src/main.tests does). Should it answer nothing, or exit with a code of its own? Answering nothing would also refuse some counts that a real audience fits.
+- An example for an unconfirmed bound is only looked for within 16 people of it. If none is found there, the "nearest" audience is one that was known already, which may be millions away. Should it look further out, and take longer?
 
 ## Rules that must always hold
 1. No real audience that fits my counts falls outside a bound that I'm shown.
@@ -22,5 +23,6 @@
 - A line ends with LF or CR LF. Any other line break inside one is refused, even in a comment: a lone CR, a vertical tab, a form feed, U+0085, U+2028 or U+2029.
 - Only the first line that can't be read is reported.
 - A question that's asked twice in the same words is answered once. Those from `--ask` come after the file's.
+- A contradiction that's shown by a negative sum names each count that such a sum needs, even if fewer of them would rule out whole people.
 - When there are several contradictions, no count is named in two. So mending one may bring out another.
 - The same input always gives the same report.
