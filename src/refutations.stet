@@ -66,6 +66,8 @@ pub fn Refutation.refutes(self, facts: Facts) -> Bool {
       fewer_facts = facts.assuming(pin.fewer_case())
       more_facts = facts.assuming(pin.more_case())
       exact_facts = facts.assuming(pin.exact_case())
+
+      // People are whole, so every audience is in one of the three cases.
       prove every audience: Audience {
         if audience.fits(facts) {
           audience.fits(fewer_facts) or audience.fits(more_facts) or audience.fits(exact_facts)
