@@ -1,21 +1,28 @@
 # Notes
 
 ## Open questions about the spec
-- A bound that's rounded inward may still be out of reach of whole people. The spec wants a weighted sum for every bound, so such a bound stays as it is, and just isn't called attainable.
-- Counts can fit fractions of people, and yet no whole ones. That's treated as a contradiction. Deciding it can take exponential time, so the search for it has a budget. When that runs out, the questions are answered after a warning, and the exit code is 0, though the counts may contradict each other (`uneven_fours` in src/main.tests does). Should it answer nothing, or exit with a code of its own? Answering nothing would also refuse some counts that a real audience fits.
-- An example for an unconfirmed bound is only looked for within 16 people of it. If none is found there, the "nearest" audience is one that was known already, which may be millions away. Should it look further out, and take longer?
+None.
 
 ## Rules that must always hold
 1. No real audience that fits my counts falls outside a bound that I'm shown.
-2. Each bound comes with a weighted sum of my counts that proves it, and is that sum rounded inward to a whole number.
+2. Each bound comes with a weighted sum of my counts that proves it, and is that sum rounded inward to a whole number. Only `--brief` leaves the sums out.
 3. No other weighted sum of my counts gives a tighter bound.
 4. A bound is only called attainable if I'm shown an audience of whole people that fits every count and meets the bound exactly.
 5. If my counts contradict each other, they're named, and no question is answered. If the search for whole people gives up, I'm told that first.
 6. Counts that some real audience fits are never called contradictory.
 7. A line that can't be read is refused, and never skipped or guessed at.
+8. If I carry out a listed study and add its results as counts, whatever they are, the question's new range is no wider than was promised, unless the counts now contradict each other.
+9. Each listed promise comes with an upper and a lower sum that prove it, unless I ask for `--brief`. No such pair proves a smaller promise for that study, and no study that's ranked lower or left out promises less.
+10. Studies never change a bound, and without `--next` they add nothing to the report.
 
 ## Other rules
+- A bound that's rounded inward stays as it is, even if whole people may not meet it. It's then unconfirmed.
+- Counts that fit fractions of people, and yet no whole ones, are a contradiction. The search for that has a budget. When it gives up, the program warns, answers and exits with 0, though the counts may contradict each other.
+- An example for an unconfirmed bound is only looked for within 16 people of it. If none is found there, the "nearest" audience is one that was known already, which may be millions away.
 - A channel's name is one word of letters, digits, `-`, `_` and other non-ASCII characters, and its case matters. It can't be a word that begins or joins a phrase, such as `not` or `reached`.
+- A study's name follows the same rule, so it can't be `reached` either. It may be the same as a channel's.
+- The pairs that stand in for missing studies go by their first channel, and then their second, so `a and d` comes before `b and c`.
+- Studies are ranked by their promises as printed, so two that round down to the same number are a tie.
 - A channel needn't have a total, and a group may be counted more than once.
 - A count may be of any size. Its commas, if it has any, have to separate thousands.
 - `not a or b` and `a and only b` are refused until they have parentheses, since people read them in different ways. `not a and b` negates just `a`.
