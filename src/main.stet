@@ -1,4 +1,4 @@
-// reach [FILE] [--ask QUESTION]...
+// reach [FILE] [--ask QUESTION]... [--brief]
 import cli
 import io
 import system
@@ -19,6 +19,7 @@ import ./report
 data Options {
   file: cli.FileOrDash?,
   questions: List<Text>,  // ask about another group of people
+  brief: Bool,            // leave out the evidence
 }
 
 Options is cli.Cli { file as "FILE", questions as "-a --ask QUESTION" }
@@ -52,7 +53,7 @@ fn main() -> u8 {
 
   (text, exit) = match analysis.analyze(facts, questions) {
     :answered(answers, has_audience) =>
-      (report.of_answers(channels, answers, has_audience), Exit.answered)
+      (report.of_answers(channels, answers, has_audience, options.brief), Exit.answered)
     :contradictory(found) => (report.of_contradictions(found), Exit.contradictory)
   }
 

@@ -105,9 +105,10 @@ test "contradictions are named, and nothing is answered" with scenarios {
 
     """
   with_tool(() => {
-    expect run_command("", input: two_channels + "email and webinar >= 301\n? email")
+    options = each("", "--brief")
+    expect run_command(options, input: two_channels + "email and webinar >= 301\n? email")
       == CommandResult { exit_code: 1, stdout: by_sum }
-    expect run_command("", input: triangle("=", 7))
+    expect run_command(options, input: triangle("=", 7))
       == CommandResult { exit_code: 1, stdout: by_cases }
   })
 }
@@ -251,6 +252,26 @@ test "each --ask is answered once, after the file's questions" with scenarios {
     result =
       run_command("--ask 'only email' -a webinar -a email", input: two_channels + "? webinar")
     expect result.stdout.starts_with(summary)
+  })
+}
+
+test "--brief stops before the evidence" with scenarios {
+  stdout = "reached: at least 1,200, at most 1,500\nno email: at least 0, with no upper bound\n"
+  with_tool(() => {
+    expect run_command("in --brief --ask 'no email'") == CommandResult { stdout }
+  })
+}
+
+test "--brief keeps the warning that the search gave up" with scenarios {
+  stdout = """
+    Fractions of people can fit these counts, but the search for whole people who do gave up.
+    The counts may contradict each other. If they don't, these bounds hold.
+
+    reached: at least 2,000,002 (unconfirmed), with no upper bound
+
+    """
+  with_tool(() => {
+    expect run_command("--brief", input: uneven_fours) == CommandResult { stdout }
   })
 }
 

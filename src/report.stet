@@ -14,12 +14,18 @@ const undecided_warning = """
   The counts may contradict each other. If they don't, these bounds hold.
   """
 
-// A summary of all the answers, and then the evidence for each.
-pub fn of_answers(channels: Channels, answers: [Answer], has_audience: Bool) -> Text {
+// A summary of all the answers, and then the evidence for each, unless it's to be brief.
+pub fn of_answers(
+  channels: Channels,
+  answers: [Answer],
+  has_audience: Bool,
+  is_brief: Bool,
+) -> Text {
   claim if not has_audience { result.starts_with(undecided_warning) }
 
   var text = if has_audience { "" } else { "{undecided_warning}\n\n" }
   for answer in answers { text.add("{answer.question.name}: {summary(answer)}\n") }
+  if is_brief { return text }
 
   for answer in answers {
     text.add("\n== {answer.question.name} ==\n")
