@@ -1,10 +1,11 @@
-// Reads a campaign's file: its channels, then counts and questions, one on each line.
+// Reads a campaign's file: its channels, then counts, questions and studies, one on each line.
 import big { Integer }
 import system
 import ./facts { Count, Facts, Group, Relation }
 import ./phrases { Channels, Mistake }
+import ./studies { Study }
 
-pub data Campaign { channels: Channels, facts: Facts, questions: List<Group> }
+pub data Campaign { channels: Channels, facts: Facts, questions: List<Group>, studies: List<Study> }
 
 const no_channels = "begin by listing the channels, as in \"channels: email, webinar\""
 const stray_break = "there's a line break here that isn't LF or CR LF, such as a lone CR"
@@ -28,6 +29,11 @@ spec fn asks(content: Str, question: Group, channels: Channels) -> Bool {
     and (channels.parse_group(phrase) returns group and group == question)
 }
 
+spec fn proposes(content: Str, study: Study, channels: Channels) -> Bool {
+  content.strip_prefix("study") is some(rest)
+    and (Study.parse(rest, channels) returns parsed and parsed == study)
+}
+
 spec fn lists(content: Str, channels: Channels) -> Bool {
   content.strip_prefix("channels:") is some(names)
     and (Channels.parse(names) returns listed and listed == channels)
@@ -35,10 +41,11 @@ spec fn lists(content: Str, channels: Channels) -> Bool {
 
 spec fn Campaign.has_line(self, content: Str, line: Int) -> Bool {
   (any count in @facts.counts { count.line == line and states(content, count, @channels) })
-    or any question in @questions { asks(content, question, @channels) }
+    or (any question in @questions { asks(content, question, @channels) })
+    or any study in @studies { proposes(content, study, @channels) }
 }
 
-// Each line is blank, or lists the channels, or has become a count or a question.
+// Each line is blank, or lists the channels, or has become a count, a question or a study.
 spec fn Campaign.skips_none_of(self, lines: [Str]) -> Bool {
   every index, line in lines {
     content_of(line).is_empty()
@@ -113,7 +120,7 @@ fn start(line: Str) -> Campaign {
   names = line.strip_prefix("channels:") else fail Mistake { message: no_channels }
   channels = Channels.parse(names)
   facts = Facts { combinations: channels.combinations(), counts: [] }
-  Campaign { channels, facts, questions: [channels.reached()] }
+  Campaign { channels, facts, questions: [channels.reached()], studies: [] }
 }
 
 pub fn Campaign.ask(edit self, question: Str) {
@@ -124,6 +131,7 @@ fn Campaign.add_line(edit self, content: Str, line: Int) {
   claim if succeeds { @has_line(content, line) }
   claim @channels == old @channels and @facts.combinations == old @facts.combinations
   claim every question in old @questions { @questions.has(question) }
+  claim every study in old @studies { @studies.has(study) }
   claim every count in old @facts.counts { @facts.counts.has(count) }
   claim every count in @facts.counts {
     (old @facts.counts).has(count) or (count.line == line and states(content, count, @channels))
@@ -133,6 +141,8 @@ fn Campaign.add_line(edit self, content: Str, line: Int) {
   if content.starts_with("channels:") {
     fail Mistake { message: "the channels are already listed" }
   }
+
+  if is_study(content) and content.strip_prefix("study") is some(rest) { return @add_study(rest) }
 
   // The others contain "=", so it's tried last.
   for relation in [Relation.at_most, Relation.at_least, Relation.exactly] {
@@ -144,6 +154,20 @@ fn Campaign.add_line(edit self, content: Str, line: Int) {
   }
 
   fail Mistake { message: "expected a count with =, <= or >=, or a question that begins with ?" }
+}
+
+// A channel may be named `study` too, but a count of it has an "=" and no colon.
+fn is_study(content: Str) -> Bool {
+  content.cut(':').0.words().first() == "study" and (content.has(':') or not content.has('='))
+}
+
+fn Campaign.add_study(edit self, text: Str) {
+  study = Study.parse(text, @channels)
+  if @studies.any(other => other.name == study.name) {
+    fail Mistake { message: "there's already a study named \"{study.name}\"" }
+  }
+
+  @studies.push(study)
 }
 
 // Commas have to separate thousands, so that 1,5 isn't taken for 15.

@@ -30,6 +30,44 @@ test "a line that can't be read is refused by its number" {
     == "line 2: expected a count with =, <= or >=, or a question that begins with ?"
 }
 
+test "a study has a name and its groups, and is neither a count nor a question" {
+  campaign = parse("channels: a, b\nstudy x-1: a  and b, reached # two\na = 5\nstudy\ta :b")
+  expect campaign.studies.map(study => study.name) == ["x-1", "a"]
+  expect campaign.studies[0].groups.map(group => group.name) == ["a and b", "reached"]
+  expect campaign.studies[1].groups == [campaign.channels.parse_group("b")]
+  expect campaign.facts.counts.size == 1 and campaign.questions.size == 1
+}
+
+test "a channel can be named study" {
+  campaign = parse(
+    "channels: study, study-2\nstudy = 4 # a: b\nstudy or study-2 <= 9\nstudy-2>=1\nstudy study: study"
+  )
+  expect campaign.facts.counts.map(count => count.group.name)
+    == ["study", "study or study-2", "study-2"]
+  expect campaign.studies.map(study => study.name) == ["study"]
+}
+
+test "a study with a bad name, or a missing or unreadable group, is refused" {
+  (line, message) = each(
+    ("study x: b", `there's already a study named "x"`),
+    ("study: a", "a study's name is missing"),
+    ("study my panel: a", `"my panel" isn't one word of letters, digits, - and _`),
+    ("study not: a", `"not" has its own meaning, so it can't name a study`),
+    ("study y", `expected a study's name, a colon and its groups, as in "study survey: reached"`),
+    ("study y:", "a study's group is missing"),
+    ("study y: a,", "a study's group is missing"),
+    ("study y: a, , b", "a study's group is missing"),
+    ("study y: a, c", `"c" isn't one of the channels: a, b`),
+    ("study y: a = 5", `expected "and", "or" or the end at "= 5"`),
+    ("studyy: a", "expected a count with =, <= or >=, or a question that begins with ?"),
+  )
+  expect mistake("channels: a, b\nstudy x: a\n{line}") == "line 3: {message}"
+}
+
+test "a study can't come before the channels" {
+  expect mistake("study x: a\nchannels: a") == "line 1: {no_channels}"
+}
+
 test "a stray line break hides no count, and joins no lines" {
   stray = each("\r", "\u{b}", "\u{c}", "\u{85}", "\u{2028}", "\u{2029}")
   expect mistake("channels: a, b\na = 5 # note{stray}b = 3\n") == "line 2: {stray_break}"
@@ -47,4 +85,10 @@ test "damaged text is read or refused, and never panics" (position: u16, inserte
   text = "channels: a, b\nonly a and b = 1,000\nnot (a or b) <= 5\n? at least 2 channels or no a"
   at = Int(position) % text.size
   _ = mistake(text[..at] + inserted + text[at + 1..])
+}
+
+test "a damaged study is read or refused, and never panics" (position: u16, inserted: Text) {
+  study = "study panel: a and b, no a"
+  at = Int(position) % study.size
+  _ = mistake("channels: a, b\n" + study[..at] + inserted + study[at + 1..])
 }

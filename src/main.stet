@@ -16,6 +16,7 @@ import ./report
 //   webinar = 300
 //   email and webinar <= 120
 //   ? webinar and no email
+//   study crm: email and webinar
 data Options {
   file: cli.FileOrDash?,
   questions: List<Text>,  // ask about another group of people
@@ -47,7 +48,7 @@ fn read_campaign(options: Options) -> Campaign {
 
 fn main() -> u8 {
   options = cli.read<Options>("reach") catch e { return cli.report(e) }
-  Campaign { channels, facts, questions } = read_campaign(options) catch e {
+  Campaign { channels, facts, questions, .. } = read_campaign(options) catch e {
     return io.report(Exit.bad_input.code, "reach: {system.unquoted_line(e.message)}")
   }
 

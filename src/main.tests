@@ -275,6 +275,16 @@ test "--brief keeps the warning that the search gave up" with scenarios {
   })
 }
 
+test "a study changes no report, even beside a channel named study" with scenarios {
+  counts = "channels: study, email\nstudy = 40\nemail = 1,200\nstudy and email <= 10\n"
+  input = counts + "study both: study and email\n? study and no email\n"
+  stdout = "reached: at least 1,230, at most 1,240\nstudy and no email: at least 30, at most 40\n"
+  with_tool(() => {
+    expect run_command("--brief", input: input) == CommandResult { stdout }
+    expect run_command("", input: input) == run_command("", input: counts + "? study and no email")
+  })
+}
+
 test "input that can't be read is refused" with scenarios {
   refusal = """
     reach: line 4: "radio" isn't one of the channels: email, webinar
@@ -282,6 +292,8 @@ test "input that can't be read is refused" with scenarios {
     """
   with_tool(() => {
     expect run_command("", input: two_channels + "radio = 5")
+      == CommandResult { exit_code: 2, stderr: refusal }
+    expect run_command("", input: two_channels + "study panel: email and webinar, email and radio")
       == CommandResult { exit_code: 2, stderr: refusal }
     expect run_command("in --ask not")
       == CommandResult { exit_code: 2, stderr: "reach: --ask: expected a channel at the end\n" }

@@ -17,20 +17,24 @@ fn is_name_char(c: Char) -> Bool {
     or (Int(c) > 127 and not c.is_space() and not c.is_unsafe_to_print())
 }
 
+// Refuses a name that a channel or a study can't have. `kind` says which of those it's for.
+pub fn check_name(name: Str, kind: Str) {
+  if name.is_empty() { fail Mistake { message: "a {kind}'s name is missing" } }
+  if not name.char_list().all(c => is_name_char(c)) {
+    fail Mistake { message: "\"{name}\" isn't one word of letters, digits, - and _" }
+  }
+
+  if keywords.has(name) {
+    fail Mistake { message: "\"{name}\" has its own meaning, so it can't name a {kind}" }
+  }
+}
+
 // Reads names with commas between them.
 pub fn Channels.parse(text: Str) -> Channels {
   var names = List<Text>()
   for part in text.split(',') {
     name = part.trim()
-    if name.is_empty() { fail Mistake { message: "a channel's name is missing" } }
-    if not name.char_list().all(c => is_name_char(c)) {
-      fail Mistake { message: "\"{name}\" isn't one word of letters, digits, - and _" }
-    }
-
-    if keywords.has(name) {
-      fail Mistake { message: "\"{name}\" has its own meaning, so it can't name a channel" }
-    }
-
+    check_name(name, "channel")
     if names.has(name) { fail Mistake { message: "\"{name}\" is listed twice" } }
     names.push(name)
   }
