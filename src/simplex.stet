@@ -2,8 +2,9 @@
 //
 // There's a variable for each combination's people, and then one for each count's slack, which is
 // how far its group's size is from its number. None may be negative, and an exact count's slack is
-// fixed at 0. Each row gives one *basic* variable in terms of the others, which have a column each
-// and are 0 for now. The last column is the constant, and so the row's current value.
+// fixed at 0. So is the slack of each *tie* between two groups, and those come last. Each row gives
+// one *basic* variable in terms of the others, which have a column each and are 0 for now. The last
+// column is the constant, and so the row's current value.
 import big { Integer }
 import ./facts { Count, Example, Facts, FractionalExample, Group, zero }
 import ./rows { Row, divide_exactly }
@@ -56,11 +57,23 @@ pub fn Tableau.new(facts: Facts, costs: [Int], greedy_pivots: Size = 5_000) -> T
 
 // Adds a count, which the current audience needn't meet until the next `settle`.
 pub fn Tableau.add(edit self, count: Count) {
+  require @variable_count() == @first_tie()
+
   sign = slack_sign(count)
   @rows.push(@row_for(count.people.mul_int(sign), -sign, count.group))
-  @row_variables.push(@facts.combinations + @facts.counts.size)
+  @row_variables.push(@variable_count())
   @facts.counts.push(count)
 }
+
+// Adds that two groups have the same size, which also waits for the next `settle`.
+pub fn Tableau.tie(edit self, first: Group, second: Group) {
+  @rows.push(@row_for_difference(second, first))
+  @row_variables.push(@variable_count())
+}
+
+fn Tableau.variable_count(self) -> Size { @row_variables.size + @column_variables.size }
+
+fn Tableau.first_tie(self) -> Size { @facts.combinations + @facts.counts.size }
 
 // A count's slack is this sign times its number less its group's size.
 fn slack_sign(count: Count) -> Int {
@@ -69,7 +82,7 @@ fn slack_sign(count: Count) -> Int {
 
 // Writes `constant + factor * the group's size` in terms of the current columns.
 fn Tableau.row_for(self, constant: Integer, factor: Int, group: Group) -> Row {
-  is_member = List.filled_by(@facts.combinations + @facts.counts.size, variable => {
+  is_member = List.filled_by(@variable_count(), variable => {
     variable < @facts.combinations and group.has(variable)
   })
 
@@ -83,9 +96,17 @@ fn Tableau.row_for(self, constant: Integer, factor: Int, group: Group) -> Row {
   row
 }
 
+fn Tableau.row_for_difference(self, added: Group, subtracted: Group) -> Row {
+  var row = @row_for(zero, 1, added)
+  row.add(-1, @row_for(zero, 1, subtracted))
+  row
+}
+
 fn Tableau.constant_column(self) -> Size { @column_variables.size }
 
 fn Tableau.is_fixed(self, variable: Size) -> Bool {
+  if variable >= @first_tie() { return true }
+
   variable >= @facts.combinations
     and @facts.counts[variable - @facts.combinations].relation is :exactly
 }
@@ -198,7 +219,7 @@ fn Tableau.contradiction(self, row: Size, sign: Int) -> WeightedSum {
 
 // Returns each variable's numerator in a row, times `sign`.
 fn Tableau.multipliers(self, row: Row, sign: Int) -> List<Integer> {
-  var multipliers = List.filled(@facts.combinations + @facts.counts.size, zero)
+  var multipliers = List.filled(@variable_count(), zero)
   for column, variable in @column_variables {
     multipliers[variable] = row.numerator(column).mul_int(sign)
   }
@@ -223,18 +244,61 @@ pub data Optimum { sum: WeightedSum, times: Integer, example: FractionalExample 
 // primal simplex method. The counts have to limit that size.
 pub fn Tableau.maximize(edit self, sign: Int, group: Group) -> Optimum {
   @cost = @row_for(zero, -sign, group)
-  var pivots = 0
-  while @improving_column(pivots < @greedy_pivots) is some(column) {
-    row = @blocking_row(column) else panic("the counts limit the group")
-    @pivot(row, column)
-    pivots += 1
-  }
+  if @lower_cost() is not none { panic("the counts limit the group") }
 
   Optimum {
     sum: @sum_of_slacks(@multipliers(@cost, 1)),
     times: @cost.divisor.mul_int(sign),
     example: @example(),
   }
+}
+
+// How much larger one group can be than another.
+pub type Lead =
+  // With these weights, the counts and ties limit `times` times the lead, and the example meets
+  // that. A tie stands for its first group less its second.
+  | greatest(
+    count_weights: List<Integer>,
+    tie_weights: List<Integer>,
+    times: Integer,
+    example: FractionalExample,
+  )
+  | endless(Example)  // These people add to the lead, and can be added any number of times.
+
+// Moves from a settled audience to one where the first group's size less the second's is greatest.
+pub fn Tableau.maximize_lead(edit self, first: Group, second: Group) -> Lead {
+  @cost = @row_for_difference(second, first)
+  if @lower_cost() is some(column) { return :endless(@growth(column)) }
+
+  var multipliers = @multipliers(@cost, 1)
+  count_weights = List.filled_by(@facts.counts.size, at => {
+    multipliers[@facts.combinations + at].mul_int(slack_sign(@facts.counts[at]))
+  })
+
+  :greatest(count_weights, multipliers.split_off(@first_tie()), @cost.divisor, @example())
+}
+
+// Pivots until the cost is least. If it has no least, this returns a column that lowers it forever.
+fn Tableau.lower_cost(edit self) -> Size? {
+  var pivots = 0
+  loop {
+    column = try @improving_column(pivots < @greedy_pivots)
+    row = @blocking_row(column) else return column
+    @pivot(row, column)
+    pivots += 1
+  }
+}
+
+// Returns how many people each combination gains as a column's variable grows by the determinant.
+fn Tableau.growth(self, column: Size) -> Example {
+  var gains = List.filled(@variable_count(), zero)
+  gains[@column_variables[column]] = @determinant
+  for row, variable in @row_variables {
+    gains[variable] = @rows[row].over(@determinant).numerator(column)
+  }
+
+  gains.truncate(@facts.combinations)
+  Example { people: gains }
 }
 
 // Finds a column whose variable lowers the cost as it grows.

@@ -1,5 +1,5 @@
 import ./facts { Example }
-import ./samples { Drawn, count, drawn_facts, drawn_group, example, group, two_channels }
+import ./samples { Drawn, count, drawn_facts, drawn_group, example, group, integers, two_channels }
 
 // The current audience and its facts, both multiplied by the determinant to clear the fractions.
 fn Tableau.scaled(self) -> (Example, Facts) {
@@ -47,4 +47,23 @@ test "the optimum's sum and its audience meet" (drawn: List<Drawn>, members: u8)
   (people, scaled_facts) = tableau.scaled()
   expect people.fits(scaled_facts)
   expect people.size_of(asked).mul(times) == sum.total().mul(tableau.determinant)
+}
+
+test "a tie holds two groups to one size, and has a weight in the limit on a lead" {
+  facts = Facts { combinations: 4, counts: [count([1], :at_most, 5), count([2], :at_least, 2)] }
+  var tableau = Tableau.new(facts, [1; 4])
+  tableau.tie(group([3]), group([1]))
+  expect tableau.settle() is none
+  expect tableau.maximize_lead(group([3]), group([2]))
+    == :greatest(integers([1, -1]), integers([1]), Integer.from_int(1), FractionalExample {
+      whole: example([0, 5, 2, 5]),
+      scale: Integer.from_int(1),
+    })
+}
+
+test "a lead with no limit comes with people who keep the counts and the ties" {
+  var tableau = Tableau.new(Facts { combinations: 4, counts: [count([2], :exactly, 2)] }, [1; 4])
+  tableau.tie(group([3]), group([1, 2]))
+  expect tableau.settle() is none
+  expect tableau.maximize_lead(group([3]), group([2])) == :endless(example([0, 1, 0, 1]))
 }
