@@ -165,7 +165,10 @@ pub spec fn FractionalExample.audience(self) -> FractionalAudience {
 pub fn FractionalExample.fits(self, facts: Facts) -> Bool {
   claim result == @audience().fits(facts)
 
-  @scale.compare(zero) > 0
-    and @whole.is_audience(facts.combinations)
+  @scale.compare(zero) > 0 and @meets_all(facts)
+}
+
+pub fn FractionalExample.meets_all(self, facts: Facts) -> Bool {
+  @whole.is_audience(facts.combinations)
     and facts.counts.all(count => @whole.meets(Count { ..count, people: @scale.mul(count.people) }))
 }

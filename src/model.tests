@@ -42,3 +42,20 @@ const all_audiences: List<List<Int>> = small_audiences()
 pub fn fitting(drawn: [Drawn]) -> List<List<Int>> {
   all_audiences.filter(audience => fits_all(audience, drawn))
 }
+
+// The widest range that the question has among those audiences, for any results of a study.
+pub fn widest_after(drawn: [Drawn], question: u8, measured: [u8]) -> Int {
+  var sizes_by_results = Map<List<Int>, List<Int>>(), widest = 0
+  for audience in fitting(drawn) {
+    results = measured.map(members => size_in(audience, members))
+    sizes_by_results.get_or_insert(results, []).push_unique(size_in(audience, question))
+  }
+
+  for _, sizes in sizes_by_results {
+    for high in sizes {
+      for low in sizes { widest = max(widest, high - low) }
+    }
+  }
+
+  widest
+}

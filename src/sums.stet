@@ -39,7 +39,7 @@ spec fn WeightedSum.weight_at(self, combination: Int) -> Int {
 }
 
 // Returns how many times the sum counts a person who saw this combination.
-fn WeightedSum.times_counted(self, combination: Size) -> Integer {
+pub fn WeightedSum.times_counted(self, combination: Size) -> Integer {
   claim result.value() == @weight_at(combination)
 
   var times = zero
@@ -66,6 +66,16 @@ spec fn Term.is_upper_limit(self) -> Bool {
   }
 }
 
+// Checks that each term is one of the counts, and has a sign that keeps it an upper limit.
+pub fn WeightedSum.uses_only(self, facts: Facts) -> Bool {
+  for term in @terms {
+    if not facts.counts.has(term.count) { return false }
+    if not allows_sign(term.count.relation, term.weight.compare(zero)) { return false }
+  }
+
+  true
+}
+
 // Checks that `times` times the group's size can't be more than the sum's total.
 pub fn WeightedSum.limits(self, facts: Facts, group: Group, times: Integer) -> Bool {
   claim result == @covers(facts, group, times.value())
@@ -84,11 +94,7 @@ pub fn WeightedSum.limits(self, facts: Facts, group: Group, times: Integer) -> B
     }
   }
 
-  for term in @terms {
-    if not facts.counts.has(term.count) { return false }
-    if not allows_sign(term.count.relation, term.weight.compare(zero)) { return false }
-  }
-
+  if not @uses_only(facts) { return false }
   for combination in 0..facts.combinations {
     needed = if group.has(combination) { times } else { zero }
     if @times_counted(combination).compare(needed) < 0 { return false }
