@@ -127,6 +127,12 @@ pub fn Campaign.ask(edit self, question: Str) {
   @questions.push_unique(@channels.parse_group(question))
 }
 
+// With no studies of its own, a campaign could measure any channel, or any pair.
+pub fn Campaign.possible_studies(self) -> List<Study> {
+  if not @studies.is_empty() { return @studies }
+  @channels.singles_and_pairs().map(group => Study { name: group.name, groups: [group] })
+}
+
 fn Campaign.add_line(edit self, content: Str, line: Int) {
   claim if succeeds { @has_line(content, line) }
   claim @channels == old @channels and @facts.combinations == old @facts.combinations

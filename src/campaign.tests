@@ -64,6 +64,14 @@ test "a study with a bad name, or a missing or unreadable group, is refused" {
   expect mistake("channels: a, b\nstudy x: a\n{line}") == "line 3: {message}"
 }
 
+test "with no studies, each channel could be measured, and then each pair" {
+  studies = parse("channels: d, c, b, 2").possible_studies()
+  expect studies.map(study => study.name).join(", ")
+    == "d, c, b, 2, d and c, d and b, d and 2, c and b, c and 2, b and 2"
+  expect studies[6].groups.map(group => group.members) == [Group.overlap(16, 0b1001).members]
+  expect parse("channels: a, b\nstudy x: a").possible_studies().map(study => study.name) == ["x"]
+}
+
 test "a study can't come before the channels" {
   expect mistake("study x: a\nchannels: a") == "line 1: {no_channels}"
 }

@@ -1,7 +1,8 @@
-// reach [FILE] [--ask QUESTION]... [--brief]
+// reach [FILE] [--ask QUESTION]... [--next] [--brief]
 import cli
 import io
 import system
+import ./advice
 import ./analysis
 import ./campaign { Campaign }
 import ./phrases { Mistake }
@@ -20,6 +21,7 @@ import ./report
 data Options {
   file: cli.FileOrDash?,
   questions: List<Text>,  // ask about another group of people
+  next: Bool,             // say which studies are sure to narrow each range
   brief: Bool,            // leave out the evidence
 }
 
@@ -48,13 +50,20 @@ fn read_campaign(options: Options) -> Campaign {
 
 fn main() -> u8 {
   options = cli.read<Options>("reach") catch e { return cli.report(e) }
-  Campaign { channels, facts, questions, .. } = read_campaign(options) catch e {
+  read = read_campaign(options) catch e {
     return io.report(Exit.bad_input.code, "reach: {system.unquoted_line(e.message)}")
   }
 
-  (text, exit) = match analysis.analyze(facts, questions) {
-    :answered(answers, has_audience) =>
-      (report.of_answers(channels, answers, has_audience, options.brief), Exit.answered)
+  (text, exit) = match analysis.analyze(read.facts, read.questions) {
+    :answered(answers, has_audience) => {
+      next = if options.next {
+        advice.advise(read.facts, answers, read.possible_studies())
+      } else {
+        []
+      }
+
+      (report.of_answers(read.channels, answers, next, has_audience, options.brief), Exit.answered)
+    }
     :contradictory(found) => (report.of_contradictions(found), Exit.contradictory)
   }
 

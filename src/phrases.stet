@@ -58,6 +58,20 @@ pub fn Channels.describe(self, combination: Size) -> Text {
   if seen.is_empty() { "not reached" } else { "only {seen.join(" and ")}" }
 }
 
+// Returns the people who saw each channel, and then those who saw each pair.
+pub fn Channels.singles_and_pairs(self) -> List<Group> {
+  var singles = List<Group>(), pairs = List<Group>()
+  for first, name in @names {
+    singles.push(Group { ..Group.overlap(@combinations(), 1 << first), name })
+    for second in first + 1..@names.size {
+      both = Group.overlap(@combinations(), (1 << first) | (1 << second))
+      pairs.push(Group { ..both, name: "{name} and {@names[second]}" })
+    }
+  }
+
+  singles + pairs
+}
+
 // The people who saw any channel.
 pub fn Channels.reached(self) -> Group {
   Group { ..Group.frequency(@combinations(), 1, max_channels), name: "reached" }

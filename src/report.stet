@@ -1,6 +1,7 @@
 // Words the results for a reader.
 import big { Integer }
 import unicode
+import ./advice { Advice }
 import ./analysis { Answer, Extreme }
 import ./bounds { Side }
 import ./contradictions { Contradiction }
@@ -15,16 +16,22 @@ const undecided_warning = """
   """
 
 // A summary of all the answers, and then the evidence for each, unless it's to be brief.
+// `next` has the advice for each answer, or is empty if none was asked for.
 pub fn of_answers(
   channels: Channels,
   answers: [Answer],
+  next: [Advice],
   has_audience: Bool,
   is_brief: Bool,
 ) -> Text {
   claim if not has_audience { result.starts_with(undecided_warning) }
 
   var text = if has_audience { "" } else { "{undecided_warning}\n\n" }
-  for answer in answers { text.add("{answer.question.name}: {summary(answer)}\n") }
+  for at, answer in answers {
+    text.add("{answer.question.name}: {summary(answer)}\n")
+    if next.get(at) is some(advice) { text.add(outlook(advice)) }
+  }
+
   if is_brief { return text }
 
   for answer in answers {
@@ -53,6 +60,24 @@ fn summary(answer: Answer) -> Text {
 fn headline(extreme: Extreme) -> Text {
   people = number(extreme.bound.people)
   if extreme.witness is :attaining(_) { people } else { "{people} (unconfirmed)" }
+}
+
+fn outlook(advice: Advice) -> Text {
+  var text = match advice.width {
+    some(width) => "  now {number(width)} wide\n"
+    none => "  now unlimited\n"
+  }
+
+  for each in advice.suggestions {
+    text.add("  after {each.study.name}: at most {number(each.promise.people)} wide\n")
+  }
+
+  is_settled = advice.width is some(width) and width.is_zero()
+  if advice.suggestions.is_empty() and not is_settled {
+    text.add("  no study is sure to narrow it\n")
+  }
+
+  text
 }
 
 fn evidence(channels: Channels, question: Group, side: Side, extreme: Extreme) -> Text {
