@@ -464,6 +464,31 @@ test "contradictory counts get no advice" with scenarios {
   })
 }
 
+test "a question's evidence ends with the proof of each promise" with scenarios {
+  proof_text = """
+
+    After email and webinar, at most 0 wide, by these sums:
+      Upper:
+        +1 x  1,200  line 2: email = 1,200
+        +1 x    300  line 3: webinar = 300
+        -1 x      ?  unknown: email and webinar
+        = 1,500 and the unknowns
+      Lower:
+        +1 x  1,200  line 2: email = 1,200
+        +1 x    300  line 3: webinar = 300
+        -1 x      ?  unknown: email and webinar
+        = 1,500 and the unknowns
+      Upper less lower = 0
+
+    """
+  advice = "  now 300 wide\n  after email and webinar: at most 0 wide\n"
+  with_tool(() => {
+    plain = run_command("in").stdout
+    expect run_command("in --next")
+      == CommandResult { stdout: plain.replace("\n\n== ", "\n{advice}\n== ") + proof_text }
+  })
+}
+
 // Before rounding, the range runs to 9/2, and so does the promise of a study that tells nothing.
 test "a promise has to beat the width as it's printed" with scenarios {
   stdout = "reached: at least 0, at most 4\n  now 4 wide\n  no study is sure to narrow it\n"

@@ -1,14 +1,14 @@
 // Words the results for a reader.
 import big { Integer }
 import unicode
-import ./advice { Advice }
+import ./advice { Advice, Suggestion }
 import ./analysis { Answer, Extreme }
 import ./bounds { Side }
 import ./contradictions { Contradiction }
 import ./facts { Count, Example, Group }
 import ./phrases { Channels }
 import ./rows { divide_exactly }
-import ./sums { WeightedSum }
+import ./sums { Term, WeightedSum }
 
 const undecided_warning = """
   Fractions of people can fit these counts, but the search for whole people who do gave up.
@@ -34,7 +34,7 @@ pub fn of_answers(
 
   if is_brief { return text }
 
-  for answer in answers {
+  for at, answer in answers {
     text.add("\n== {answer.question.name} ==\n")
     text.add(evidence(channels, answer.question, :lower, answer.fewest))
     text.add("\n")
@@ -43,6 +43,10 @@ pub fn of_answers(
       :unlimited(combination) =>
         "No upper bound, since no count limits \"{channels.describe(combination)}\".\n"
     })
+
+    if next.get(at) is some(advice) {
+      for each in advice.suggestions { text.add("\n{promise_evidence(each)}") }
+    }
   }
 
   text
@@ -106,6 +110,33 @@ fn evidence(channels: Channels, question: Group, side: Side, extreme: Extreme) -
   }
 }
 
+fn promise_evidence(suggestion: Suggestion) -> Text {
+  promise = suggestion.promise
+  (sums, times) = (promise.sums, promise.times)
+  people = number(promise.people)
+  exact = fraction(sums.total(), times)
+  rounding = if exact == people { "" } else { ", which rounds down to {people}" }
+  unknowns = sums.unknowns.terms.map(term => unknown_row(term, times))
+
+  "After {suggestion.study.name}, at most {people} wide, by these sums:\n"
+    + indented(sum_with_unknowns("Upper", sums.upper, times, unknowns))
+    + indented(sum_with_unknowns("Lower", sums.lower, times.neg(), unknowns))
+    + "  Upper less lower = {exact}{rounding}\n"
+}
+
+fn sum_with_unknowns(
+  title: Str,
+  known: WeightedSum,
+  divisor: Integer,
+  unknowns: [List<Text>],
+) -> Text {
+  rows = known.terms.map(term => count_row(term, divisor)) + unknowns
+  if rows.is_empty() { return "{title}: 0 (the empty sum)\n" }
+
+  rest = if unknowns.is_empty() { "" } else { " and the unknowns" }
+  "{title}:\n{sum_table(rows)}  = {fraction(known.total(), divisor)}{rest}\n"
+}
+
 fn audience(channels: Channels, example: Example) -> Text {
   var rows = List<List<Text>>()
   for combination, people in example.people {
@@ -151,18 +182,25 @@ fn common_factor(sum: WeightedSum) -> Integer {
 
 // Lists a sum's terms, with each weight divided by `divisor`.
 fn terms(sum: WeightedSum, divisor: Integer) -> Text {
-  rows = sum.terms.map(term => {
-    weight = fraction(term.weight, divisor)
-    signed = if weight.starts_with("-") { weight } else { "+{weight}" }
-    row: List<Text> = [
-      "{signed} x",
-      number(term.count.people),
-      "{source(term.count)}: {statement(term.count)}",
-    ]
-    row
-  })
+  sum_table(sum.terms.map(term => count_row(term, divisor)))
+}
 
+fn sum_table(rows: [List<Text>]) -> Text {
   indented(unicode.format_table(rows, [:right, :right, :left]))
+}
+
+fn count_row(term: Term, divisor: Integer) -> List<Text> {
+  count = term.count
+  [factor(term, divisor), number(count.people), "{source(count)}: {statement(count)}"]
+}
+
+fn unknown_row(term: Term, divisor: Integer) -> List<Text> {
+  [factor(term, divisor), "?", "unknown: {term.count.group.name}"]
+}
+
+fn factor(term: Term, divisor: Integer) -> Text {
+  weight = fraction(term.weight, divisor)
+  if weight.starts_with("-") { "{weight} x" } else { "+{weight} x" }
 }
 
 fn source(count: Count) -> Text {
