@@ -46,11 +46,12 @@ def fits(audience, counts):
     return all(RELATIONS[count.relation](size_of(count.group, audience), count.people) for count in counts)
 
 
-def run(campaign):
+def run(campaign, options=(), extra_lines=()):
     lines = ["channels: " + ", ".join(campaign.channels)]
     lines += [f"{count.phrase} {count.relation} {count.people}" for count in campaign.counts]
     lines += ["? " + question for question in campaign.questions]
-    return subprocess.run([os.environ["PROGRAM"]], input="\n".join(lines), text=True, capture_output=True)
+    lines += extra_lines
+    return subprocess.run([os.environ["PROGRAM"], *options], input="\n".join(lines), text=True, capture_output=True)
 
 
 # Reading a report
