@@ -143,9 +143,10 @@ pub spec fn FractionalAudience.meets(self, count: Count) -> Bool {
   }
 }
 
-pub spec fn FractionalAudience.fits(self, facts: Facts) -> Bool {
-  @scale > 0
-    and @whole.people.size == facts.combinations
+pub spec fn FractionalAudience.fits(self, facts: Facts) -> Bool { @scale > 0 and @meets_all(facts) }
+
+pub spec fn FractionalAudience.meets_all(self, facts: Facts) -> Bool {
+  @whole.people.size == facts.combinations
     and (every people in @whole.people { people >= 0 })
     and (every count in facts.counts { @meets(count) })
 }
@@ -169,6 +170,8 @@ pub fn FractionalExample.fits(self, facts: Facts) -> Bool {
 }
 
 pub fn FractionalExample.meets_all(self, facts: Facts) -> Bool {
+  claim result == @audience().meets_all(facts)
+
   @whole.is_audience(facts.combinations)
     and facts.counts.all(count => @whole.meets(Count { ..count, people: @scale.mul(count.people) }))
 }

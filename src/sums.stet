@@ -34,7 +34,7 @@ spec fn Term.weight_at(self, combination: Int) -> Int {
   if @count.group.includes(combination) { @weight.value() } else { 0 }
 }
 
-spec fn WeightedSum.weight_at(self, combination: Int) -> Int {
+pub spec fn WeightedSum.weight_at(self, combination: Int) -> Int {
   @terms.sum(term => term.weight_at(combination))
 }
 
@@ -52,10 +52,13 @@ pub fn WeightedSum.times_counted(self, combination: Size) -> Integer {
 
 // The argument at the top of this file, which a reader of the report can follow by hand.
 pub spec fn WeightedSum.covers(self, facts: Facts, group: Group, times: Int) -> Bool {
-  (every term in @terms { facts.counts.has(term.count) and term.is_upper_limit() })
-    and every at in 0..facts.combinations {
-      @weight_at(at) >= if group.includes(at) { times } else { 0 }
-    }
+  @is_upper_limit(facts) and every at in 0..facts.combinations {
+    @weight_at(at) >= if group.includes(at) { times } else { 0 }
+  }
+}
+
+pub spec fn WeightedSum.is_upper_limit(self, facts: Facts) -> Bool {
+  every term in @terms { facts.counts.has(term.count) and term.is_upper_limit() }
 }
 
 spec fn Term.is_upper_limit(self) -> Bool {
@@ -68,6 +71,8 @@ spec fn Term.is_upper_limit(self) -> Bool {
 
 // Checks that each term is one of the counts, and has a sign that keeps it an upper limit.
 pub fn WeightedSum.uses_only(self, facts: Facts) -> Bool {
+  claim result == @is_upper_limit(facts)
+
   for term in @terms {
     if not facts.counts.has(term.count) { return false }
     if not allows_sign(term.count.relation, term.weight.compare(zero)) { return false }
@@ -103,8 +108,13 @@ pub fn WeightedSum.limits(self, facts: Facts, group: Group, times: Integer) -> B
   true
 }
 
+// The sum's total with each count's number replaced by its group's size in the audience.
+pub spec fn WeightedSum.value_in(self, audience: Audience) -> Int {
+  @terms.sum(term => term.weight.value() * audience.size_of(term.count.group))
+}
+
 // Adding up the weighted groups is the same as adding up each person's weight.
-proof fn by_counts_or_by_people(sum: WeightedSum, audience: Audience) {
+pub proof fn by_counts_or_by_people(sum: WeightedSum, audience: Audience) {
   decreases sum.terms.size
   claim sum.terms.sum(term => term.weight.value() * audience.size_of(term.count.group))
     == range_list(0, audience.people.size).sum(at => audience.people[at] * sum.weight_at(at))
@@ -151,6 +161,14 @@ pub proof fn covering_sum_is_a_limit(
     at => audience.people[at] * sum.weight_at(at),
   )
   by_counts_or_by_people(sum, audience)
+  value_is_a_limit(sum, facts, fractional)
+}
+
+pub proof fn value_is_a_limit(sum: WeightedSum, facts: Facts, fractional: FractionalAudience) {
+  require sum.is_upper_limit(facts), fractional.meets_all(facts)
+  claim sum.value_in(fractional.whole) <= fractional.scale * sum.value()
+
+  audience = fractional.whole
   sum_le(
     sum.terms,
     term => term.weight.value() * audience.size_of(term.count.group),
