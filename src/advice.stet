@@ -2,6 +2,7 @@
 import big { Integer }
 import ./analysis { Answer }
 import ./facts { Facts, Group }
+import ./outcomes
 import ./promises { Promise, can_beat, has_no_promise }
 import ./simplex { Tableau }
 import ./studies { Study }
@@ -28,6 +29,7 @@ spec fn Advice.lists_only_gains(self, facts: Facts, question: Group, studies: [S
     each.position < studies.size
       and each.study == studies[each.position]
       and each.promise.is_right(facts, question, each.study)
+      and outcomes.is_kept(each.promise, facts, question, each.study)
       and if @width is some(now) { each.promise.people.value() < now.value() }
   }
 }
@@ -128,6 +130,7 @@ fn gains(
     promise = promises.find_promise(facts, copy twice, question, study) else continue
     if width is some(now) and promise.people.compare(now) >= 0 { continue }
 
+    proof outcomes.proved_promise_is_kept(promise, facts, question, study)
     add_in_rank(edit ranked, Suggestion { study, position, promise })
   }
 

@@ -39,6 +39,7 @@ pub spec fn Extreme.is_right(self, facts: Facts, question: Group, side: Side) ->
   @bound.holds(facts, question, side)
     and @bound.follows_from_its_sum(facts, question, side)
     and @bound.is_tightest(facts, question, side)
+    and @bound.is_met(facts, question)
     and @witness.is_honest(facts, question, @bound)
 }
 

@@ -54,6 +54,21 @@ pub spec fn Bound.is_tightest(self, facts: Facts, group: Group, side: Side) -> B
   }
 }
 
+// The audience fits, and its group has just the size that the bound has before it's rounded.
+pub spec fn Bound.is_met_by(
+  self,
+  facts: Facts,
+  group: Group,
+  fractional: FractionalAudience,
+) -> Bool {
+  fractional.fits(facts)
+    and @times.value() * fractional.whole.size_of(group) == fractional.scale * @sum.value()
+}
+
+pub spec fn Bound.is_met(self, facts: Facts, group: Group) -> Bool {
+  any fractional: FractionalAudience { @is_met_by(facts, group, fractional) }
+}
+
 // Every sum has to allow for an audience that's right at the bound, even one with fractions.
 proof fn met_bound_is_tightest(
   bound: Bound,
@@ -62,8 +77,7 @@ proof fn met_bound_is_tightest(
   side: Side,
   met_by: FractionalAudience,
 ) {
-  require bound.times.value() * side.sign > 0, met_by.fits(facts)
-  require bound.times.value() * met_by.whole.size_of(group) == met_by.scale * bound.sum.value()
+  require bound.times.value() * side.sign > 0, bound.is_met_by(facts, group, met_by)
   claim bound.is_tightest(facts, group, side)
 
   prove every rival: Rival {
@@ -82,6 +96,7 @@ fn checked_bound(facts: Facts, group: Group, side: Side, optimum: Optimum) -> Bo
   claim if result is some(bound) { bound.holds(facts, group, side) }
   claim if result is some(bound) { bound.follows_from_its_sum(facts, group, side) }
   claim if result is some(bound) { bound.is_tightest(facts, group, side) }
+  claim if result is some(bound) { bound.is_met(facts, group) }
 
   divisor = optimum.times.mul_int(side.sign)
   if divisor.compare(zero) <= 0 { return none }
@@ -110,6 +125,7 @@ pub fn find_bound(facts: Facts, take settled: Tableau, group: Group, side: Side)
   claim result.holds(facts, group, side)
   claim result.follows_from_its_sum(facts, group, side)
   claim result.is_tightest(facts, group, side)
+  claim result.is_met(facts, group)
 
   optimum = settled.maximize(side.sign, group)
   checked_bound(facts, group, side, optimum)

@@ -64,7 +64,7 @@ pub spec fn Couple.agrees(self, facts: Facts, study: Study) -> Bool {
 }
 
 // With the unknowns added, a sum limits an audience as any other does.
-proof fn one_side_is_a_limit(
+pub proof fn one_side_is_a_limit(
   known: WeightedSum,
   unknowns: WeightedSum,
   sign: Int,

@@ -30,7 +30,7 @@ pub fn WeightedSum.total(self) -> Integer {
   total
 }
 
-spec fn Term.weight_at(self, combination: Int) -> Int {
+pub spec fn Term.weight_at(self, combination: Int) -> Int {
   if @count.group.includes(combination) { @weight.value() } else { 0 }
 }
 
