@@ -121,7 +121,6 @@ fn gains(
   var ranked = List<Suggestion>()
   for position, study in studies {
     invariant are_ranked(ranked) and every each in ranked { each.position < position }
-    invariant Advice { width, suggestions: ranked }.lists_only_gains(facts, question, studies)
     invariant every done in 0..position {
       (any each in ranked { each.position == done })
         or is_no_gain(facts, question, studies[done], width)

@@ -124,7 +124,6 @@ proof fn has_audience_at(bound: Bound, facts: Facts, asked: Group, group: Group,
   prove every fractional: FractionalAudience {
     if bound.is_met_by(facts, asked, fractional) { reaches(fractional, facts, group, side, people) }
   } by {
-    same_size(fractional, asked, group)
     rounding_is_inward(
       times,
       people,
@@ -139,25 +138,11 @@ proof fn rounding_is_inward(times: Int, people: Int, total: Int, scale: Int, siz
   require scale > 0, times * people <= total, times * size == scale * total
   claim if times > 0 { size >= scale * people }
   claim if times < 0 { size <= scale * people }
-
-  prove times * (scale * people) <= times * size
-}
-
-proof fn same_size(fractional: FractionalAudience, a: Group, b: Group) {
-  claim if a.members == b.members { fractional.whole.size_of(a) == fractional.whole.size_of(b) }
 }
 
 proof fn still_fits(fractional: FractionalAudience, later: Facts, facts: Facts, study: Study) {
   require has_results(later, facts, study), fractional.fits(later)
   claim fractional.fits(facts)
-
-  prove every count in facts.counts {
-    every other in later.counts {
-      if is_restated(count, other) { fractional.meets(count) }
-    }
-  } by {
-    same_size(fractional, count.group, other.group)
-  }
 }
 
 // Two audiences that fit the results agree on the study, so the unknowns cancel between them.
@@ -178,13 +163,11 @@ proof fn sizes_are_within(
   claim most - fewest <= promise.people.value()
 
   (pair, times) = (promise.sums, promise.times.value())
-  still_fits(high, later, facts, study)
+  still_fits(high, later, facts, study)  // Both audiences fit the counts that the sums use.
   still_fits(low, later, facts, study)
   sum_pairs.one_side_is_a_limit(pair.upper, pair.unknowns, 1, facts, question, times, high)
   sum_pairs.one_side_is_a_limit(pair.lower, pair.unknowns, -1, facts, question, -times, low)
   unknowns_cancel(pair.unknowns, later, facts, study, high, low)
-  prove high.scale * (times * most - pair.upper.value()) <= pair.unknowns.value_in(high.whole)
-  prove low.scale * (times * fewest + pair.lower.value()) >= pair.unknowns.value_in(low.whole)
   equal_fractions_lie_between(
     times * most - pair.upper.value(),
     pair.unknowns.value_in(high.whole),
@@ -210,9 +193,6 @@ proof fn equal_fractions_lie_between(
     b_scale * a == a_scale * b,
     b <= b_scale * most
   claim least <= most
-
-  prove a_scale * (b_scale * least) <= a_scale * b
-  prove b_scale * least <= b
 }
 
 proof fn unknowns_cancel(
@@ -233,9 +213,6 @@ proof fn unknowns_cancel(
         low.scale * high.whole.size_of(group) == high.scale * low.whole.size_of(group)
       }
     }
-  } by {
-    same_size(high, count.group, group)
-    same_size(low, count.group, group)
   }
 
   sum_scaled(

@@ -103,7 +103,7 @@ pub proof fn one_side_is_a_limit(
       + audience.people[at] * (sign * unknowns.weight_at(at)),
   )
   sums.by_counts_or_by_people(known, audience)
-  sums.by_counts_or_by_people(unknowns, audience)
+  sums.by_counts_or_by_people(unknowns, audience)  // The results regroup just as the counts do.
   sums.value_is_a_limit(known, facts, fractional)
 }
 
