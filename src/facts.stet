@@ -52,6 +52,12 @@ pub fn Group.has(self, combination: Size) -> Bool {
   combination < @members.size and @members[combination]
 }
 
+pub fn Group.is_everyone(self, combinations: Size) -> Bool {
+  claim result == every combination in 0..combinations { @includes(combination) }
+
+  @members.size >= combinations and @members[..combinations].all(is_member => is_member)
+}
+
 pub table Relation | symbol: Str {
   exactly          | "="
   at_most          | "<="
