@@ -1,10 +1,11 @@
-// reach [FILE] [--ask QUESTION]... [--next] [--brief]
+// reach [FILE] [--ask QUESTION]... [--next] [--brief] [--percent]
 import cli
 import io
 import system
 import ./advice
 import ./analysis
 import ./campaign { Campaign }
+import ./markets
 import ./phrases { Mistake }
 import ./report
 
@@ -18,11 +19,14 @@ import ./report
 //   email and webinar <= 120
 //   ? webinar and no email
 //   study crm: email and webinar
+//
+// With "everyone = 2,000" as well, --percent prints "reached: at least 69.0%, at most 75.0%".
 data Options {
   file: cli.FileOrDash?,
   questions: List<Text>,  // ask about another group of people
   next: Bool,             // say which studies are sure to narrow each range
   brief: Bool,            // leave out the evidence
+  percent: Bool,          // give the summary in percent of a count of `everyone`
 }
 
 Options is cli.Cli { file as "FILE", questions as "-a --ask QUESTION" }
@@ -56,13 +60,22 @@ fn main() -> u8 {
 
   (text, exit) = match analysis.analyze(read.facts, read.questions) {
     :answered(answers, has_audience) => {
+      market = if options.percent { markets.find(read.facts) } else { none }
+      if options.percent and market is none {
+        return io.report(
+          Exit.bad_input.code,
+          "reach: --percent needs a count of `everyone` above 0, as in \"everyone = 50,000\"",
+        )
+      }
+
       next = if options.next {
         advice.advise(read.facts, answers, read.possible_studies())
       } else {
         []
       }
 
-      (report.of_answers(read.channels, answers, next, has_audience, options.brief), Exit.answered)
+      shown = report.of_answers(read.channels, answers, next, market, has_audience, options.brief)
+      (shown, Exit.answered)
     }
     :contradictory(found) => (report.of_contradictions(found), Exit.contradictory)
   }

@@ -498,6 +498,211 @@ test "a promise has to beat the width as it's printed" with scenarios {
   })
 }
 
+test "--percent gives each bound as a share of the market" with scenarios {
+  input = """
+    channels: email, webinar, search
+    everyone = 50,000
+    email = 12,000
+    webinar = 3,000
+    search = 5,000
+    email and search = 1,500
+    webinar and search = 2,200
+    ? webinar and no email
+    """
+  stdout = """
+    reached: at least 31.0%, at most 32.6%
+    webinar and no email: at least 1.4%, at most 6.0%
+    everyone: at least 100.0%, at most 100.0%
+    only webinar: at least 0.0%, at most 1.6%
+
+    """
+  with_tool(() => {
+    expect run_command("--percent --brief --ask everyone --ask 'only webinar'", input: input)
+      == CommandResult { stdout }
+  })
+}
+
+test "--percent gives widths and promises in points" with scenarios {
+  input = """
+    channels: email, webinar, search
+    everyone = 1,000
+    email = 240
+    webinar = 30
+    search = 115
+    email and search = 15
+    ? only search
+    ? email
+    """
+  stdout = """
+    reached: at least 34.0%, at most 37.0%
+      now 3.0 points wide
+      no study is sure to narrow it
+    only search: at least 7.0%, at most 10.0%
+      now 3.0 points wide
+      after webinar and search: at most 1.5 points wide
+    email: at least 24.0%, at most 24.0%
+      now 0.0 points wide
+
+    """
+  with_tool(() => {
+    expect run_command("--percent --next --brief", input: input) == CommandResult { stdout }
+  })
+}
+
+test "--percent leaves the evidence in people" with scenarios {
+  input = """
+    channels: tv, radio
+    tv = 1,400,000
+    radio = 900,000
+    tv or (not tv) = 2,000,000
+    """
+  stdout = """
+    reached: at least 70.0%, at most 100.0%
+
+    == reached ==
+    At least 1,400,000, by this sum:
+      +1 x  1,400,000  line 2: tv = 1,400,000
+      = 1,400,000
+    Attainable, as in this audience:
+      600,000  not reached
+      500,000  only tv
+      900,000  only tv and radio
+
+    At most 2,000,000, by this sum:
+      +1 x  2,000,000  line 4: tv or (not tv) = 2,000,000
+      = 2,000,000
+    Attainable, as in this audience:
+      1,100,000  only tv
+        600,000  only radio
+        300,000  only tv and radio
+
+    """
+  with_tool(() => {
+    expect run_command("--percent", input: input) == CommandResult { stdout }
+  })
+}
+
+test "an unconfirmed percentage says so" with scenarios {
+  input = """
+    channels: a, b, c
+    everyone = 8
+    exactly 2 channels = 0
+    a or b = 1
+    b or c = 1
+    a or c = 1
+    ? a and b
+    """
+  stdout = """
+    reached: at least 12.5%, at most 12.5%
+    a and b: at least 0.0% (unconfirmed), at most 12.5%
+
+    """
+  with_tool(() => {
+    expect run_command("--percent --brief", input: input) == CommandResult { stdout }
+  })
+}
+
+// To the nearest tenth, `only search` would be just 5.0%, and no range would have any width.
+test "--percent rounds bounds outward, and widths and promises up" with scenarios {
+  input = """
+    channels: email, webinar, search
+    everyone = 100,000
+    email = 12,000
+    webinar = 30
+    search = 5,020
+    email and search = 15
+    ? only search
+    """
+  stdout = """
+    reached: at least 17.0%, at most 17.1%
+      now 0.1 points wide
+      no study is sure to narrow it
+    only search: at least 4.9%, at most 5.1%
+      now 0.1 points wide
+      after webinar and search: at most 0.1 points wide
+
+    """
+  with_tool(() => {
+    expect run_command("--percent --next --brief", input: input) == CommandResult { stdout }
+  })
+}
+
+test "a size that's known has no width, even between two percentages" with scenarios {
+  stdout = "reached: at least 33.3%, at most 33.4%\n  now 0.0 points wide\n"
+  with_tool(() => {
+    expect run_command("--percent --next --brief", input: "channels: tv\neveryone = 3\ntv = 1")
+      == CommandResult { stdout }
+  })
+}
+
+test "--percent keeps the warning that the search gave up" with scenarios {
+  stdout = """
+    Fractions of people can fit these counts, but the search for whole people who do gave up.
+    The counts may contradict each other. If they don't, these bounds hold.
+
+    reached: at least 20.0% (unconfirmed), at most 70.1% (unconfirmed)
+
+    """
+  with_tool(() => {
+    input = uneven_fours + "f <= 5,000,000\neveryone = 10,000,000"
+    expect run_command("--percent --brief", input: input) == CommandResult { stdout }
+  })
+}
+
+test "--percent is refused without a market" with scenarios {
+  capped = "channels: tv, radio\neveryone <= 2,000,000\ntv = 1,400,000\nradio = 900,000\n"
+  stderr = "reach: --percent needs a count of `everyone` above 0, as in \"everyone = 50,000\"\n"
+  with_tool(() => {
+    input = each(capped, "channels: tv\neveryone = 0\n", two_channels, uneven_fours)
+    expect run_command(each("--percent", "--percent --brief"), input: input)
+      == CommandResult { exit_code: 2, stderr }
+  })
+}
+
+test "a contradiction is reported before a missing market" with scenarios {
+  input = """
+    channels: tv, radio
+    tv = 100
+    tv and radio = 101
+    """
+  stdout = """
+    The counts contradict each other, so no question is answered.
+
+    No audience fits:
+      line 2: tv = 100
+      line 3: tv and radio = 101
+    For any audience, this sum would be 0 or more:
+      +1 x  100  line 2: tv = 100
+      -1 x  101  line 3: tv and radio = 101
+      = -1
+
+    """
+  with_tool(() => {
+    expect run_command("--percent", input: input) == CommandResult { exit_code: 1, stdout }
+  })
+}
+
+test "--percent changes no contradiction, even one about the market" with scenarios {
+  with_tool(() => {
+    input = two_channels + each(
+      "everyone = 0",
+      "everyone = 2,000\nemail or no email = 3,000",
+      "everyone = 2,000\nemail and webinar = 301",
+    )
+    plain = run_command("", input: input)
+    expect plain.exit_code == 1 and run_command("--percent", input: input) == plain
+  })
+}
+
+test "the help's example of --percent is what it prints" with scenarios {
+  line = "reached: at least 69.0%, at most 75.0%"
+  input = two_channels + "email and webinar <= 120\neveryone = 2,000"
+  with_tool(() => {
+    expect run_command("--help").stdout.contains("--percent prints \"{line}\"")
+    expect run_command("--percent --brief", input: input).stdout == "{line}\n"
+  })
+}
+
 test "input that can't be read is refused" with scenarios {
   refusal = """
     reach: line 4: "radio" isn't one of the channels: email, webinar

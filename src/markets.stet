@@ -1,6 +1,9 @@
 // The whole market, and figures in people as shares of it.
 import big { Integer }
+import ./bounds { Side }
 import ./facts { Count, Facts, zero }
+
+pub type Percent = Decimal(1)
 
 // Only `find` makes one, so it's never empty.
 pub type Market { pub readonly people: Integer }
@@ -30,4 +33,12 @@ pub fn find(facts: Facts) -> Market? {
   }
 
   none
+}
+
+// Rounds outward, so that a limit on this side is still true as a percentage.
+// `people` is at most the market, as any bound, width or listed promise is.
+pub fn Market.share(self, people: Integer, side: Side) -> Percent {
+  rounding: Round = if side is :lower { :floor } else { :ceiling }
+  tenths = people.mul_int(1000).div_rounded(@people, rounding) else panic("a market isn't empty")
+  Percent.units(tenths.to_int() else panic("a share is at most the whole market"))
 }

@@ -6,6 +6,7 @@ import ./analysis { Answer, Extreme }
 import ./bounds { Side }
 import ./contradictions { Contradiction }
 import ./facts { Count, Example, Group }
+import ./markets { Market }
 import ./phrases { Channels }
 import ./rows { divide_exactly }
 import ./sums { Term, WeightedSum }
@@ -17,10 +18,12 @@ const undecided_warning = """
 
 // A summary of all the answers, and then the evidence for each, unless it's to be brief.
 // `next` has the advice for each answer, or is empty if none was asked for.
+// With a `market`, the summary gives shares of it in place of people.
 pub fn of_answers(
   channels: Channels,
   answers: [Answer],
   next: [Advice],
+  market: Market?,
   has_audience: Bool,
   is_brief: Bool,
 ) -> Text {
@@ -28,8 +31,8 @@ pub fn of_answers(
 
   var text = if has_audience { "" } else { "{undecided_warning}\n\n" }
   for at, answer in answers {
-    text.add("{answer.question.name}: {summary(answer)}\n")
-    if next.get(at) is some(advice) { text.add(outlook(advice)) }
+    text.add("{answer.question.name}: {summary(answer, market)}\n")
+    if next.get(at) is some(advice) { text.add(outlook(advice, market)) }
   }
 
   if is_brief { return text }
@@ -52,28 +55,32 @@ pub fn of_answers(
   text
 }
 
-fn summary(answer: Answer) -> Text {
+fn summary(answer: Answer, market: Market?) -> Text {
   most = match answer.most {
-    :limited(extreme) => "at most {headline(extreme)}"
+    :limited(extreme) => "at most {headline(extreme, :upper, market)}"
     :unlimited(_) => "with no upper bound"
   }
 
-  "at least {headline(answer.fewest)}, {most}"
+  "at least {headline(answer.fewest, :lower, market)}, {most}"
 }
 
-fn headline(extreme: Extreme) -> Text {
-  people = number(extreme.bound.people)
-  if extreme.witness is :attaining(_) { people } else { "{people} (unconfirmed)" }
+fn headline(extreme: Extreme, side: Side, market: Market?) -> Text {
+  figure = match market {
+    some(whole) => "{whole.share(extreme.bound.people, side)}%"
+    none => number(extreme.bound.people)
+  }
+
+  if extreme.witness is :attaining(_) { figure } else { "{figure} (unconfirmed)" }
 }
 
-fn outlook(advice: Advice) -> Text {
+fn outlook(advice: Advice, market: Market?) -> Text {
   var text = match advice.width {
-    some(width) => "  now {number(width)} wide\n"
+    some(width) => "  now {span(width, market)} wide\n"
     none => "  now unlimited\n"
   }
 
   for each in advice.suggestions {
-    text.add("  after {each.study.name}: at most {number(each.promise.people)} wide\n")
+    text.add("  after {each.study.name}: at most {span(each.promise.people, market)} wide\n")
   }
 
   is_settled = advice.width is some(width) and width.is_zero()
@@ -82,6 +89,14 @@ fn outlook(advice: Advice) -> Text {
   }
 
   text
+}
+
+// A promise is an upper limit. A width is rounded the same way, so that the two can be compared.
+fn span(people: Integer, market: Market?) -> Text {
+  match market {
+    some(whole) => "{whole.share(people, :upper)} points"
+    none => number(people)
+  }
 }
 
 fn evidence(channels: Channels, question: Group, side: Side, extreme: Extreme) -> Text {
