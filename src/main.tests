@@ -80,6 +80,41 @@ test "a bound that takes half people isn't called attainable" with scenarios {
   })
 }
 
+const five_channels = """
+  channels: email, webinar, search, social, video
+  email = 12115
+  webinar = 1026820
+  search = 1284797
+  social = 531216
+  video = 372938
+  everyone = 1731003
+  exactly 1 channels = 536368
+  exactly 3 channels = 431487
+  email or search or social = 1410876
+
+  """
+
+test "a bound that another bound's audience meets is attainable, in either order" with scenarios {
+  reached = "reached: at least 1,487,032, at most 1,666,383 (unconfirmed)\n"
+  four = "exactly 4 channels: at least 0, at most 179,351 (unconfirmed)\n"
+  pair = "email and social: at least 0 (unconfirmed), at most 12,115\n"
+  in_percent = """
+    reached: at least 85.9%, at most 96.3% (unconfirmed)
+    exactly 4 channels: at least 0.0%, at most 10.4% (unconfirmed)
+    email and social: at least 0.0% (unconfirmed), at most 0.7%
+
+    """
+  input = five_channels + "? exactly 4 channels\n? email and social\n"
+  swapped = five_channels + "? email and social\n? exactly 4 channels\n"
+  with_tool(() => {
+    expect run_command("--brief", input: input) == CommandResult { stdout: reached + four + pair }
+    expect run_command("--brief", input: swapped) == CommandResult { stdout: reached + pair + four }
+    expect run_command("--percent --brief", input: input) == CommandResult { stdout: in_percent }
+    expect run_command("", input: input).stdout.contains("that was found has 179,350:")
+    expect run_command("", input: swapped).stdout.contains("that was found has 179,350:")
+  })
+}
+
 test "contradictions are named, and nothing is answered" with scenarios {
   by_sum = """
     The counts contradict each other, so no question is answered.
