@@ -65,8 +65,42 @@ pub spec fn Answer.has_examples_just_if(self, has_audience: Bool) -> Bool {
     and if @most is :limited(most) { (most.witness is not :missing) == has_audience }
 }
 
+spec fn Witness.example(self) -> Example? {
+  match self {
+    :attaining(example) | :nearest(example) => example
+    :missing => none
+  }
+}
+
+// The rival is no nearer to the bound than the example under it. If it meets the bound, then that's
+// called attainable.
+spec fn Extreme.is_unbeaten_by(self, rival: Example, question: Group) -> Bool {
+  miss = (rival.audience().size_of(question) - @bound.people.value()).abs()
+  @witness.example() is some(own)
+    and (own.audience().size_of(question) - @bound.people.value()).abs() <= miss
+    and if miss == 0 { @witness is :attaining(_) }
+}
+
+spec fn Answer.is_unbeaten_by(self, rival: Example) -> Bool {
+  @fewest.is_unbeaten_by(rival, @question)
+    and if @most is :limited(most) { most.is_unbeaten_by(rival, @question) }
+}
+
+// No bound's example is beaten by one that's shown anywhere among the answers.
+pub spec fn show_the_nearest(answers: [Answer]) -> Bool {
+  every answer in answers {
+    every other in answers {
+      (if other.fewest.witness.example() is some(rival) { answer.is_unbeaten_by(rival) })
+        and if other.most is :limited(most) and most.witness.example() is some(rival) {
+          answer.is_unbeaten_by(rival)
+        }
+    }
+  }
+}
+
 pub fn analyze(facts: Facts, questions: [Group]) -> Analysis {
   claim if result is :answered(answers, _) { are_right(answers, facts, questions) }
+  claim if result is :answered(answers, _) { show_the_nearest(answers) }
   claim if result is :answered(answers, has_audience) {
     every answer in answers { answer.has_examples_just_if(has_audience) }
   }
