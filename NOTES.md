@@ -16,6 +16,8 @@
 10. Studies never change a bound, and without `--next` they add nothing to the report.
 11. Without `--percent`, a count of the market is a count like any other, and none is needed.
 12. Where my questions are answered with `--percent`, only the figures before the evidence and their units differ from the report without it.
+13. No audience in my report is nearer to a bound than the one shown under it, so a bound that any of them meets is called attainable.
+14. `--brief` prints just what the full report has before its evidence.
 
 ## Other rules
 - A bound that's rounded inward stays as it is, even if whole people may not meet it. It's then unconfirmed.

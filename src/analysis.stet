@@ -72,13 +72,17 @@ spec fn Witness.example(self) -> Example? {
   }
 }
 
+// How many people the example is from the bound.
+spec fn Extreme.miss(self, example: Example, question: Group) -> Int {
+  (example.audience().size_of(question) - @bound.people.value()).abs()
+}
+
 // The rival is no nearer to the bound than the example under it. If it meets the bound, then that's
 // called attainable.
 spec fn Extreme.is_unbeaten_by(self, rival: Example, question: Group) -> Bool {
-  miss = (rival.audience().size_of(question) - @bound.people.value()).abs()
   @witness.example() is some(own)
-    and (own.audience().size_of(question) - @bound.people.value()).abs() <= miss
-    and if miss == 0 { @witness is :attaining(_) }
+    and @miss(own, question) <= @miss(rival, question)
+    and if @miss(rival, question) == 0 { @witness is :attaining(_) }
 }
 
 spec fn Answer.is_unbeaten_by(self, rival: Example) -> Bool {
@@ -119,50 +123,41 @@ pub fn analyze(facts: Facts, questions: [Group]) -> Analysis {
     contradictions.are_separate(found) and contradictions.leave_none_out(found, facts)
   }
 
-  var known: Example? = match contradictions.judge(facts, suspects(facts.combinations, questions)) {
+  var known = List<Example>()
+  match contradictions.judge(facts, suspects(facts.combinations, questions)) {
     :contradictory(found) => return :contradictory(found)
-    :consistent(example) => example
-    :undecided => none
+    :consistent(example) => known.push(example)
+    :undecided => {}
   }
 
   proof sums.no_sum_contradicts(facts)
 
+  answers = answer_all(facts, edit known, questions)
+  :answered(answers, not known.is_empty())
+}
+
+// `known` has audiences that fit, and gains those that are found. One bound's search may turn up
+// the best example for another, so none is chosen until all the searches are done.
+fn answer_all(facts: Facts, edit known: List<Example>, questions: [Group]) -> List<Answer> {
+  claim are_right(result, facts, questions) and show_the_nearest(result)
+  claim every answer in result { answer.has_examples_just_if(not known.is_empty()) }
+  claim all_fit(known, facts)
+
   var settled = Tableau.new(facts, List.filled(facts.combinations, 1))
   if settled.settle() is not none { panic("counts that no sum refutes can be settled") }
 
-  answers = answer_all(facts, settled, edit known, questions)
-  :answered(answers, known is not none)
+  answers = questions.map(question => bounds_alone(facts, settled, question))
+  find_examples(facts, answers, [0], edit known)
+
+  // Without a known audience, there's little hope of a near miss.
+  if not known.is_empty() { find_examples(facts, answers, near_misses, edit known) }
+  if not known.all(example => example.fits(facts)) { panic("an example fits the counts") }
+
+  answers.map(answer => answer.with_nearest(known))
 }
 
-// `known` is an audience that fits. If there's none yet, the first example that's found becomes it.
-fn answer_all(
-  facts: Facts,
-  settled: Tableau,
-  edit known: Example?,
-  questions: [Group],
-) -> List<Answer> {
-  claim are_right(result, facts, questions)
-  claim every answer in result { answer.has_examples_just_if(known is not none) }
-  claim known == old known or (known is some(example) and example.audience().fits(facts))
-
-  had_audience = known is not none
-  var answers = List<Answer>()
-  for question in questions {
-    fewest = find_extreme(facts, settled, edit known, question, :lower)
-    most: Most = match bounds.uncapped_combination(facts, question) {
-      some(combination) => :unlimited(combination)
-      none => :limited(find_extreme(facts, settled, edit known, question, :upper))
-    }
-
-    // The bounds so far went without an example, and now they can have one.
-    if known is not none and not had_audience {
-      return answer_all(facts, settled, edit known, questions)
-    }
-
-    answers.push(Answer { question, fewest, most })
-  }
-
-  answers
+spec fn all_fit(examples: [Example], facts: Facts) -> Bool {
+  every example in examples { example.audience().fits(facts) }
 }
 
 // The questions are among these so that no answer's rounded bounds can cross.
@@ -172,51 +167,99 @@ fn suspects(combinations: Size, questions: [Group]) -> List<Group> {
     + List.filled_by(combinations, channels => Group.overlap(combinations, channels))
 }
 
-// `known` is an audience that fits. If there's none yet, this bound's example becomes it.
-fn find_extreme(
-  facts: Facts,
-  settled: Tableau,
-  edit known: Example?,
-  question: Group,
-  side: Side,
-) -> Extreme {
-  claim result.is_right(facts, question, side)
-  claim (result.witness is :missing) == (known is none)
-  claim known == old known or (known is some(example) and example.audience().fits(facts))
+// Returns an answer that has no examples yet.
+fn bounds_alone(facts: Facts, settled: Tableau, question: Group) -> Answer {
+  claim result.question == question and result.is_right(facts)
 
-  bound = bounds.find_bound(facts, settled, question, side)
-  example = closest_example(facts, known, question, side, bound.people)
-    else return Extreme { bound, witness: :missing }
-  if not example.fits(facts) { panic("an example fits the counts") }
-  if known is none { known = example }
+  fewest = Extreme { bound: bounds.find_bound(facts, settled, question, :lower), witness: :missing }
+  most: Most = match bounds.uncapped_combination(facts, question) {
+    some(combination) => :unlimited(combination)
+    none => :limited(Extreme {
+      bound: bounds.find_bound(facts, settled, question, :upper),
+      witness: :missing,
+    })
+  }
 
-  is_attained = example.size_of(question).compare(bound.people) == 0
-  Extreme { bound, witness: if is_attained { :attaining(example) } else { :nearest(example) } }
+  Answer { question, fewest, most }
 }
 
-// Without a known audience, there's little hope of a near miss.
-fn closest_example(
+fn find_examples(facts: Facts, answers: [Answer], distances: [Int], edit known: List<Example>) {
+  for answer in answers {
+    find_example(facts, answer.question, :lower, answer.fewest.bound, distances, edit known)
+    if answer.most is :limited(most) {
+      find_example(facts, answer.question, :upper, most.bound, distances, edit known)
+    }
+  }
+}
+
+// Looks within each distance of the bound in turn, until an audience that near is known.
+fn find_example(
   facts: Facts,
-  known: Example?,
   question: Group,
   side: Side,
-  bound: Integer,
-) -> Example? {
-  for distance in [0] + near_misses {
-    target = bound.sub_int(side.sign * distance)
-    if known is some(example) and example.size_of(question).compare(target) * side.sign >= 0 {
-      break
-    }
-
+  bound: Bound,
+  distances: [Int],
+  edit known: List<Example>,
+) {
+  for distance in distances {
     aim = Count {
       group: copy question,
       relation: if side is :lower { :at_most } else { :at_least },
-      people: target,
+      people: bound.people.sub_int(side.sign * distance),
     }
 
-    if search.find_audience(facts.assuming(aim)) is :found(example) { return example }
-    if known is none { break }
+    if known.first() is some(first) and first.meets(aim) { return }
+    if search.find_audience(facts.assuming(aim)) is :found(example) {
+      known.push(example)
+      return
+    }
+  }
+}
+
+spec fn Witness.is_among(self, known: [Example]) -> Bool {
+  if @example() is some(example) { known.has(example) }
+}
+
+fn Answer.with_nearest(self, known: [Example]) -> Answer {
+  claim result.question == @question and result.has_examples_just_if(not known.is_empty())
+  claim every facts: Facts {
+    if @is_right(facts) and all_fit(known, facts) { result.is_right(facts) }
   }
 
-  known
+  claim every rival in known { result.is_unbeaten_by(rival) }
+  claim result.fewest.witness.is_among(known)
+  claim if result.most is :limited(most) { most.witness.is_among(known) }
+
+  most: Most = match @most {
+    :limited(extreme) => :limited(extreme.with_nearest(known, @question))
+    :unlimited(combination) => :unlimited(combination)
+  }
+
+  Answer { question: @question, fewest: @fewest.with_nearest(known, @question), most }
+}
+
+fn Extreme.with_nearest(self, known: [Example], question: Group) -> Extreme {
+  claim result.bound == @bound and result.witness.is_among(known)
+  claim every rival in known { result.is_unbeaten_by(rival, question) }
+
+  var nearest = known.first() else return Extreme { bound: @bound, witness: :missing }
+  var least = @distance_to(nearest, question)
+  for at, example in known {
+    invariant known.has(nearest) and least.value() == @miss(nearest, question)
+    invariant every rival in known[..at] { least.value() <= @miss(rival, question) }
+
+    distance = @distance_to(example, question)
+    if distance.compare(least) < 0 { (nearest, least) = (example, distance) }
+  }
+
+  Extreme {
+    bound: @bound,
+    witness: if least.is_zero() { :attaining(nearest) } else { :nearest(nearest) },
+  }
+}
+
+fn Extreme.distance_to(self, example: Example, question: Group) -> Integer {
+  claim result.value() == @miss(example, question)
+
+  example.size_of(question).sub(@bound.people).abs()
 }

@@ -49,12 +49,10 @@ test "a whole bound that only fractions reach isn't attainable" {
 }
 
 test "an audience that misses a bound by one is preferred to one that's known already" {
-  facts = halves_or_one()
-  var settled = Tableau.new(facts, [1; 8])
-  var known: Example? = samples.example([2, 0, 0, 0, 0, 0, 0, 1])
-  expect settled.settle() is none
-  fewest = find_extreme(facts, settled, edit known, group([0, 7]), :lower)
-  expect fewest.bound.people.is_zero() and fewest.example_size(group([0, 7])) == 1
+  (facts, question) = (halves_or_one(), group([0, 7]))
+  var known: List<Example> = [samples.example([2, 0, 0, 0, 0, 0, 0, 1])]
+  [answer] = answer_all(facts, edit known, [question]) else panic("there's one question")
+  expect answer.fewest.bound.people.is_zero() and answer.fewest.example_size(question) == 1
 }
 
 test "a question whose rounded bounds would cross shows a contradiction" {
@@ -83,18 +81,16 @@ test "with no counts, a group has from nobody up" {
 
 test "a bound's example shows that the counts have an audience, if nothing had yet" {
   facts = Facts { combinations: 2, counts: [count([1], :exactly, 3)] }
-  var settled = Tableau.new(facts, [1, 1]), known: Example? = none
-  expect settled.settle() is none
-  _ = find_extreme(facts, settled, edit known, group([1]), :lower)
-  expect known is some(example) and example.fits(facts)
+  var known = List<Example>()
+  _ = answer_all(facts, edit known, [group([1])])
+  expect known is [example] and example.fits(facts)
 }
 
 test "an audience that turns up late is also shown for the bounds before it" {
-  var settled = Tableau.new(halves_or_one(), [1; 8]), known: Example? = none
-  expect settled.settle() is none
+  var known = List<Example>()
 
   // The lower bound has no example of its own, and the upper one does.
-  [answer] = answer_all(halves_or_one(), settled, edit known, [group([7])]) else {
+  [answer] = answer_all(halves_or_one(), edit known, [group([7])]) else {
     panic("there's one question")
   }
 

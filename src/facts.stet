@@ -102,13 +102,13 @@ pub fn Example.size_of(self, group: Group) -> Integer {
 
   var size = zero
   for combination, people in @people {
-    if group.has(combination) { size = size.add(people) }
+    if not people.is_zero() and group.has(combination) { size = size.add(people) }
   }
 
   size
 }
 
-fn Example.meets(self, count: Count) -> Bool {
+pub fn Example.meets(self, count: Count) -> Bool {
   claim result == @audience().meets(count)
 
   order = @size_of(count.group).compare(count.people)
