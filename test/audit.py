@@ -9,11 +9,13 @@ import operator
 import os
 import random
 import re
+import resource
 import subprocess
 import time
 from collections import Counter, namedtuple
 from fractions import Fraction
 from itertools import combinations, combinations_with_replacement
+from pathlib import Path
 
 CHANNELS = "email webinar search social video radio print events".split()
 RELATIONS = {"=": operator.eq, "<=": operator.le, ">=": operator.ge}
@@ -46,12 +48,30 @@ def fits(audience, counts):
     return all(RELATIONS[count.relation](size_of(count.group, audience), count.people) for count in counts)
 
 
-def run(campaign, options=(), extra_lines=()):
+def text_of(campaign, extra_lines=()):
     lines = ["channels: " + ", ".join(campaign.channels)]
     lines += [f"{count.phrase} {count.relation} {count.people}" for count in campaign.counts]
     lines += ["? " + question for question in campaign.questions]
-    lines += extra_lines
-    return subprocess.run([os.environ["PROGRAM"], *options], input="\n".join(lines), text=True, capture_output=True)
+    return "\n".join([*lines, *extra_lines])
+
+
+def run_text(text, options=(), **settings):
+    return subprocess.run([os.environ["PROGRAM"], *options], input=text, text=True, capture_output=True, **settings)
+
+
+def run(campaign, options=(), extra_lines=()):
+    return run_text(text_of(campaign, extra_lines), options)
+
+
+def run_quickly(text, options=()):
+    """Allows ten seconds. That's of the program's own time, so that a busy machine doesn't count."""
+    result = run_text(text, options, preexec_fn=lambda: resource.setrlimit(resource.RLIMIT_CPU, (10, 10)))
+    assert result.returncode >= 0, f"this took over ten seconds:\n{text}"
+    return result
+
+
+def saved_input(name):
+    return (Path(__file__).parent / "inputs" / name).read_text()
 
 
 # Reading a report
