@@ -270,6 +270,18 @@ def frequency(words, n):
     return f"{words} {n} channel{'s' * (n != 1)}", lambda seen: RELATIONS[relation](len(seen), n)
 
 
+def only(name):
+    return f"only {name}", lambda seen: seen == {name}
+
+
+def totals_and_pairs(channels):
+    return [overlap(known) for size in (1, 2) for known in combinations(channels, size)]
+
+
+def exact_counts(groups, hidden):
+    return [Count(phrase, group, "=", size_of(group, hidden)) for phrase, group in groups]
+
+
 def random_part(rng, channels, depth):
     """Returns a phrase that can be joined to others, and the test of who is in its group."""
     kind, n = rng.random(), rng.randint(0, len(channels))

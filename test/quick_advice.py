@@ -4,7 +4,8 @@ import random
 import sys
 
 sys.dont_write_bytecode = True
-from audit import run_quickly, saved_input
+from audit import CHANNELS, Campaign, exact_counts, frequency, hidden_audience, only, random_phrase
+from audit import run_quickly, saved_input, text_of, totals_and_pairs
 
 SUMMARIES = {
     "whole_market.txt": """\
@@ -38,7 +39,35 @@ video or podcast or events: at least 175, at most 244
 }
 
 
+def loosened(rng, count, share):
+    """Returns the count as it is, or else as a limit or a range."""
+    if rng.random() >= share:
+        return [count]
+    low = count._replace(relation=">=", people=count.people - rng.randint(0, count.people // 10))
+    high = count._replace(relation="<=", people=count.people + rng.randint(0, count.people // 10))
+    return rng.choice([[low], [high], [low, high]])
+
+
+def drawn_campaign(seed):
+    """A market makes many audiences equally large, and a few people leave most combinations empty.
+
+    Either gives the solver many ties.
+    """
+    rng = random.Random(seed)
+    hidden = hidden_audience(rng, [4, 100, 30_000][seed % 3], CHANNELS)
+    hidden[frozenset()] = 0
+    groups = totals_and_pairs(CHANNELS) + [frequency("at least", n) for n in rng.sample(range(5), 2)]
+    groups += [random_phrase(rng, CHANNELS) for _ in range(3)] + rng.choice([[], [*map(only, CHANNELS)]])
+    share = rng.choice([0, 0.1, 0.4, 1])
+    counts = [each for count in exact_counts(groups, hidden) for each in loosened(rng, count, share)]
+    return Campaign(CHANNELS, counts, dict(random_phrase(rng, CHANNELS) for _ in range(3)))
+
+
 if __name__ == "__main__":
     for name, summary in SUMMARIES.items():
         result = run_quickly(saved_input(name), ["--next", "--brief"])
         assert (result.returncode, result.stdout) == (0, summary), result
+
+    for seed in range(30):
+        result = run_quickly(text_of(drawn_campaign(seed)), ["--next"])
+        assert result.returncode == 0, (seed, result)
