@@ -1,11 +1,13 @@
 #!/usr/bin/env python3
 """Checks that a rounded table of every mix's combined reach is called contradictory in ten seconds."""
 import math
+import random
 import sys
 from fractions import Fraction
 
 sys.dont_write_bytecode = True
 from audit import CHANNELS, Count, audit_contradiction, reach_campaign, run_quickly, size_of, subsets, text_of
+from audit import hidden_audience
 
 
 def table(audience, unit):
@@ -38,5 +40,18 @@ def audit_independent_channels():
     audit_rounded(table(audience, 1000))
 
 
+def audit_drawn(seed):
+    rng = random.Random(seed)
+    unit = rng.choice([10, 100, 1000, 10**6])
+    campaign = table(hidden_audience(rng, unit * rng.choice([30, 300, 1000]), CHANNELS), unit)
+    if seed % 3 == 1:
+        campaign.counts.sort(key=lambda count: count.phrase.count(" or "))
+    elif seed % 3 == 2:
+        rng.shuffle(campaign.counts)
+    audit_rounded(campaign)
+
+
 if __name__ == "__main__":
     audit_independent_channels()
+    for seed in range(12):
+        audit_drawn(seed)
