@@ -143,7 +143,7 @@ fn answer_all(facts: Facts, edit known: List<Example>, questions: [Group]) -> Li
   claim every answer in result { answer.has_examples_just_if(not known.is_empty()) }
   claim all_fit(known, facts)
 
-  var settled = Tableau.new(facts, List.filled(facts.combinations, 1))
+  var settled = Tableau.new(facts)
   if settled.settle() is not none { panic("counts that no sum refutes can be settled") }
 
   answers = questions.map(question => bounds_alone(facts, settled, question))

@@ -2,7 +2,7 @@ import ./facts { FractionalExample }
 import ./samples { count, example, group, triangle, two_channels }
 
 fn bound(facts: Facts, members: [Int], side: Side) -> Int? {
-  var tableau = Tableau.new(facts, List.filled(facts.combinations, 1))
+  var tableau = Tableau.new(facts)
   expect tableau.settle() is none
   find_bound(facts, tableau, group(members), side).people.to_int()
 }
@@ -20,7 +20,7 @@ test "a bound of four and a half is rounded inward" {
 }
 
 test "a sum for the wrong side or the wrong group gives no bound" {
-  var tableau = Tableau.new(two_channels(), [1; 4])
+  var tableau = Tableau.new(two_channels())
   expect tableau.settle() is none
   optimum = tableau.maximize(1, group([2]))
   expect checked_bound(two_channels(), group([2]), :upper, optimum) is not none

@@ -106,7 +106,7 @@ fn blamed(facts: Facts, refutation: Refutation) -> Contradiction {
 // A sum is only traded for another sum, since a reader can check one by hand.
 fn refute_like(original: Refutation, facts: Facts, suspects: [Group]) -> Refutation? {
   if original is :by_sum(_) {
-    var tableau = Tableau.new(facts, List.filled(facts.combinations, 1))
+    var tableau = Tableau.new(facts)
     return Refutation.by_sum(try tableau.settle())
   }
 

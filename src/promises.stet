@@ -162,7 +162,7 @@ pub fn settle_twice(facts: Facts) -> Tableau {
   size = facts.combinations
   counts = facts.counts.map(count => Count { ..count, group: in_first_half(count.group, size) })
     + facts.counts.map(count => Count { ..count, group: in_second_half(count.group, size) })
-  var tableau = Tableau.new(Facts { combinations: 2 * size, counts }, List.filled(2 * size, 1))
+  var tableau = Tableau.new(Facts { combinations: 2 * size, counts })
   if tableau.settle() is not none { panic("counts that are answered can be settled") }
   tableau
 }

@@ -88,7 +88,7 @@ test "the solver passes its checks, whether or not the counts limit anyone" (
 ) {
   var counts = List<Drawn>()
   for each in drawn {
-    var tableau = Tableau.new(drawn_facts(counts + [each]), [1; 8])
+    var tableau = Tableau.new(drawn_facts(counts + [each]))
     if tableau.settle() is none { counts.push(each) }
   }
 

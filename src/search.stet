@@ -49,9 +49,9 @@ pub fn find_audience(facts: Facts, suspects: [Group] = []) -> Finding {
 fn propose(facts: Facts, suspects: [Group]) -> Finding {
   var rng = random.new(1), given_up: FractionalExample? = none
   for tried, splits in attempt_splits {
-    costs = List.filled_by(facts.combinations, _ => 1 + rng.below(1000))
     var attempt = Attempt { suspects: [], splits_left: splits }
-    var tableau = Tableau.new(facts, costs)
+    var tableau = Tableau.new(facts)
+    tableau.draw_prices(edit rng)
     if tableau.settle() is some(sum) { return :refuted(:by_sum(sum)) }
 
     finding = attempt.explore(copy tableau, 0, edit rng)
@@ -76,7 +76,7 @@ fn propose(facts: Facts, suspects: [Group]) -> Finding {
 
   // Among a few people, a suspect has few sizes to try, however many combinations it has.
   var last_resort = Attempt { suspects, splits_left: last_resort_splits }
-  last_resort.explore(Tableau.new(facts, List.filled(facts.combinations, 1)), 0, edit rng)
+  last_resort.explore(Tableau.new(facts), 0, edit rng)
 }
 
 // Refutes a settled tableau's facts if they leave the group no whole size.

@@ -6,6 +6,7 @@
 // one *basic* variable in terms of the others, which have a column each and are 0 for now. The last
 // column is the constant, and so the row's current value.
 import big { Integer }
+import random
 import ./facts { Count, Example, Facts, FractionalExample, Group, zero }
 import ./rows { Row, divide_exactly }
 import ./sums { Term, WeightedSum }
@@ -36,23 +37,33 @@ pub fn Fraction.floor(self) -> Integer { @divided().quotient }
 
 pub fn Fraction.is_whole(self) -> Bool { @divided().remainder.is_zero() }
 
-// Starts from an empty audience. `costs` has a price for one person in each combination.
-pub fn Tableau.new(facts: Facts, costs: [Int], greedy_pivots: Size = 5_000) -> Tableau {
-  require costs.size == facts.combinations, costs.all(cost => cost >= 0)
-
+// Starts from an empty audience, with a random price for one person in each combination.
+pub fn Tableau.new(facts: Facts, greedy_pivots: Size = 5_000) -> Tableau {
   one = Integer.from_int(1)
   var tableau = Tableau {
     facts: Facts { combinations: facts.combinations, counts: [] },
     rows: [],
     row_variables: [],
     column_variables: List<Size>.filled_by(facts.combinations, combination => combination),
-    cost: Row.new(costs.map(cost => Integer.from_int(cost)) + [zero], one),
+    cost: Row.new([], one),
     determinant: one,
     greedy_pivots,
   }
 
+  var rng = random.new(1)
+  tableau.draw_prices(edit rng)
   for count in facts.counts { tableau.add(count) }
   tableau
+}
+
+// Gives each column a new price, which makes the current audience the cheapest. Callers can't
+// choose these. With equal prices most pivots tie, and `settle` can stall for minutes.
+pub fn Tableau.draw_prices(edit self, edit rng: random.Rng) {
+  @set_prices(List.filled_by(@column_variables.size, _ => Integer.from_int(1 + rng.below(1000))))
+}
+
+fn Tableau.set_prices(edit self, prices: [Integer]) {
+  @cost = Row.new(prices.map(price => price.mul(@determinant)) + [zero], @determinant)
 }
 
 // Adds a count, which the current audience needn't meet until the next `settle`.

@@ -10,7 +10,8 @@ fn Tableau.scaled(self) -> (Example, Facts) {
 }
 
 test "settling finds the cheapest audience that fits" {
-  var tableau = Tableau.new(two_channels(), [1, 1, 1, 1])
+  var tableau = Tableau.new(two_channels())
+  tableau.set_prices(integers([1, 1, 1, 1]))
   expect tableau.settle() is none
   expect tableau.scaled().0 == example([0, 6, 2, 4])
 
@@ -24,7 +25,8 @@ test "settling gives an audience that fits, or a sum that rules all of them out"
   costs: [u8; 8],
 ) {
   facts = drawn_facts(drawn)
-  var tableau = Tableau.new(facts, costs.map(cost => Int(cost)), greedy_pivots: each(0, 2, 5_000))
+  var tableau = Tableau.new(facts, greedy_pivots: each(0, 2, 5_000))
+  tableau.set_prices(integers(costs.map(cost => Int(cost))))
   if tableau.settle() is some(sum) {
     expect sum.limits(facts, group([]), zero) and sum.total().sign() < 0
   } else {
@@ -36,7 +38,7 @@ test "settling gives an audience that fits, or a sum that rules all of them out"
 // The sum shows that no audience goes further, and the audience that no sum is tighter.
 test "the optimum's sum and its audience meet" (drawn: List<Drawn>, members: u8) {
   facts = drawn_facts(drawn + [Drawn { members: members | 0x0f, relation: :at_most, people: 4 }])
-  var tableau = Tableau.new(facts, [1; 8], greedy_pivots: each(0, 2, 5_000))
+  var tableau = Tableau.new(facts, greedy_pivots: each(0, 2, 5_000))
   if tableau.settle() is not none { return }
 
   sign = each(-1, 1)
@@ -51,7 +53,7 @@ test "the optimum's sum and its audience meet" (drawn: List<Drawn>, members: u8)
 
 test "a tie holds two groups to one size, and has a weight in the limit on a lead" {
   facts = Facts { combinations: 4, counts: [count([1], :at_most, 5), count([2], :at_least, 2)] }
-  var tableau = Tableau.new(facts, [1; 4])
+  var tableau = Tableau.new(facts)
   tableau.tie(group([3]), group([1]))
   expect tableau.settle() is none
   expect tableau.maximize_lead(group([3]), group([2]))
@@ -62,7 +64,7 @@ test "a tie holds two groups to one size, and has a weight in the limit on a lea
 }
 
 test "a lead with no limit comes with people who keep the counts and the ties" {
-  var tableau = Tableau.new(Facts { combinations: 4, counts: [count([2], :exactly, 2)] }, [1; 4])
+  var tableau = Tableau.new(Facts { combinations: 4, counts: [count([2], :exactly, 2)] })
   tableau.tie(group([3]), group([1, 2]))
   expect tableau.settle() is none
   expect tableau.maximize_lead(group([3]), group([2])) == :endless(example([0, 1, 0, 1]))
