@@ -36,6 +36,16 @@ video or podcast or events: at least 175, at most 244
   now 69 wide
   after events: at most 33 wide
 """,
+    "twelve_people.txt": """\
+reached: at least 12, at most 12
+  now 0 wide
+events or video or podcast: at least 9, at most 9
+  now 0 wide
+exactly 6 channels: at least 0, at most 0
+  now 0 wide
+exactly 4 channels: at least 1, at most 1
+  now 0 wide
+""",
 }
 
 
