@@ -5,6 +5,9 @@
 // determinant that it was last written with, which lets a pivot skip the rows that it doesn't
 // change.
 import big { Integer }
+import ./facts { zero }
+
+const one: Integer = Integer.from_int(1)
 
 // Most rows fit in Ints, which makes a pivot many times faster. One that doesn't is kept in full.
 type Numerators = narrow(List<Int>) | wide(List<Integer>)
@@ -12,17 +15,18 @@ type Numerators = narrow(List<Int>) | wide(List<Integer>)
 pub type Row { numerators: Numerators, pub readonly divisor: Integer }
 
 pub fn Row.new(take numerators: List<Integer>, divisor: Integer) -> Row {
-  narrow = numerators.filter_map(each => each.to_int())
-  Row {
-    numerators: if narrow.size == numerators.size { :narrow(narrow) } else { :wide(numerators) },
-    divisor,
-  }
+  Row { numerators: Numerators.of(numerators), divisor }
 }
 
-fn Row.widened(self) -> List<Integer> {
-  match @numerators {
-    :narrow(numerators) => numerators.map(each => Integer.from_int(each))
-    :wide(numerators) => numerators
+fn Numerators.of(take numbers: List<Integer>) -> Numerators {
+  narrow = numbers.filter_map(each => each.to_int())
+  if narrow.size == numbers.size { :narrow(narrow) } else { :wide(numbers) }
+}
+
+fn Numerators.widened(self) -> List<Integer> {
+  match self {
+    :narrow(numbers) => numbers.map(each => Integer.from_int(each))
+    :wide(numbers) => numbers
   }
 }
 
@@ -40,64 +44,107 @@ pub fn Row.sign(self, column: Size) -> Int {
   }
 }
 
+pub fn Row.set_numerator(edit self, column: Size, number: Integer) {
+  if edit @numerators is :narrow(numbers) and number.to_int() is some(small) {
+    numbers[column] = small
+  } else {
+    var numbers = @numerators.widened()
+    numbers[column] = number
+    @numerators = Numerators.of(numbers)
+  }
+}
+
 // Returns the same fractions, written over the tableau's current determinant.
 pub fn Row.over(self, determinant: Integer) -> Row {
   if determinant == @divisor { return self }
-  Row.new(@widened().map(each => divide_exactly(each.mul(determinant), @divisor)), determinant)
+  Row { numerators: @numerators.scaled(determinant, @divisor), divisor: determinant }
 }
 
 // Adds a multiple of a row that has the same divisor.
 pub fn Row.add(edit self, factor: Int, other: Row) {
   require other.divisor == @divisor
 
-  var numerators = @widened()
-  for column, added in other.widened() {
-    numerators[column] = numerators[column].add(added.mul_int(factor))
-  }
-
-  self = Row.new(numerators, other.divisor)
+  mix = Mix { first: one, second: Integer.from_int(factor), divisor: one }
+  @numerators = mix.of(@numerators, other.numerators)
 }
 
 // Solves the row's equation for the variable in `column`, whose place the row's own variable takes.
 pub fn Row.solved_for(self, column: Size) -> Row {
   sign = @sign(column)
-  var numerators = @widened().map(each => each.mul_int(-sign))
-  numerators[column] = @divisor.mul_int(sign)
-  Row.new(numerators, @numerator(column).abs())
+  var solved = Row {
+    numerators: @numerators.scaled(Integer.from_int(-sign), one),
+    divisor: @numerator(column).abs(),
+  }
+
+  solved.set_numerator(column, @divisor.mul_int(sign))
+  solved
 }
 
 // Replaces the variable in `column` with the row that was solved for it.
 pub fn Row.substitute(edit self, column: Size, solved: Row) {
   if @sign(column) == 0 { return }
-  self = @substituted_narrow(column, solved) else @substituted_wide(column, solved)
-}
 
-fn Row.substituted_wide(self, column: Size, solved: Row) -> Row {
-  var numerators = @widened()
-  factor = replace(edit numerators[column], Integer.from_int(0))
-  for at, added in solved.widened() {
-    sum = numerators[at].mul(solved.divisor).add(factor.mul(added))
-    numerators[at] = divide_exactly(sum, @divisor)
+  mix = Mix {
+    first: solved.divisor,
+    second: @numerator(column),
+    divisor: replace(edit @divisor, solved.divisor),
   }
 
-  Row.new(numerators, solved.divisor)
+  @set_numerator(column, zero)
+  @numerators = mix.of(@numerators, solved.numerators)
+}
+
+fn Numerators.scaled(self, factor: Integer, divisor: Integer) -> Numerators {
+  Mix { first: factor, second: zero, divisor }.of(self, self)
+}
+
+// `first` times one row plus `second` times another, over a divisor that leaves no remainders.
+data Mix { first: Integer, second: Integer, divisor: Integer }
+
+fn Mix.of(self, own: Numerators, other: Numerators) -> Numerators {
+  @narrow(own, other) else @wide(own, other)
+}
+
+fn Mix.wide(self, own: Numerators, other: Numerators) -> Numerators {
+  var mixed = own.widened()
+  for at, added in other.widened() {
+    mixed[at] = divide_exactly(@first.mul(mixed[at]).add(@second.mul(added)), @divisor)
+  }
+
+  Numerators.of(mixed)
 }
 
 // The same, or none if a number doesn't fit in an Int.
-fn Row.substituted_narrow(self, column: Size, solved: Row) -> Row? {
-  :narrow(own) = @numerators else return none
-  :narrow(solved_numerators) = solved.numerators else return none
-  old_divisor = try @divisor.to_int()
-  new_divisor = try solved.divisor.to_int()
+fn Mix.narrow(self, own: Numerators, other: Numerators) -> Numerators? {
+  :narrow(xs) = own else return none
+  :narrow(ys) = other else return none
+  :narrow(try mix_ints(try @first.to_int(), xs, try @second.to_int(), ys, try @divisor.to_int()))
+}
 
-  var numerators = copy own
-  factor = replace(edit numerators[column], 0)
-  for at, added in solved_numerators {
-    sum = i128(numerators[at]) * new_divisor + i128(factor) * added
-    numerators[at] = try Int.of(sum / old_divisor)
+// Most of the program's time is spent here. Dividing is slow, so this shifts out the divisor's
+// twos, and multiplies by the inverse of the rest. That gives the quotient if it fits in an Int.
+fn mix_ints(first: Int, xs: [Int], second: Int, ys: [Int], divisor: Int) -> List<Int>? {
+  require xs.size == ys.size, divisor > 0
+
+  twos = divisor.trailing_zeros()
+  inverse = wrapping_inverse(divisor >> twos)
+  var mixed = List.filled(xs.size, 0)
+  for at in 0..xs.size {
+    sum = i128(first) * xs[at] + i128(second) * ys[at]
+    quotient = Int.wrap(sum >> twos) *% inverse
+    if i128(quotient) * divisor != sum { return none }
+    mixed[at] = quotient
   }
 
-  Row { numerators: :narrow(numerators), divisor: solved.divisor }
+  mixed
+}
+
+// The inverse modulo 2^64, by Newton's method. Three bits are right at first, and each step doubles
+// that.
+fn wrapping_inverse(odd: Int) -> Int {
+  var inverse = odd
+  for _ in 0..5 { inverse = inverse *% (2 -% odd *% inverse) }
+  inverse
 }
 
 // Divides by one of the number's factors.

@@ -9,9 +9,16 @@ test "narrow arithmetic gives the same row as wide" (own: [Int; 3], other: [Int;
   var row = Row.new(integers(own).map(each => each.mul(scale)), scale)
   if row.sign(0) == 0 { return }
 
-  expected = row.substituted_wide(0, solved)
+  mix = Mix { first: solved.divisor, second: row.numerator(0), divisor: scale }
+  rest = Numerators.of([zero, row.numerator(1), row.numerator(2)])
   row.substitute(0, solved)
-  expect row == expected
+  expect row == Row { numerators: mix.wide(rest, solved.numerators), divisor: solved.divisor }
+}
+
+test "a quotient that fits in an Int stays narrow" (xs: [Int; 3], divisor: Int) {
+  if divisor > 0 {
+    expect mix_ints(divisor, xs, 0, xs, divisor) == some(copy xs[..])
+  }
 }
 
 test "a row that outgrows an Int loses nothing" {
