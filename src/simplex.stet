@@ -3,8 +3,8 @@
 // There's a variable for each combination's people, and then one for each count's slack, which is
 // how far its group's size is from its number. None may be negative, and an exact count's slack is
 // fixed at 0. So is the slack of each *tie* between two groups, and those come last. Each row gives
-// one *basic* variable in terms of the others, which have a column each and are 0 for now. The last
-// column is the constant, and so the row's current value.
+// one *basic* variable in terms of the others, which have a column each and are 0 for now. Next
+// comes the constant, which is the row's current value, and last its *nudge*, which breaks ties.
 import big { Integer }
 import random
 import ./facts { Count, Example, Facts, FractionalExample, Group, zero }
@@ -63,7 +63,7 @@ pub fn Tableau.draw_prices(edit self, edit rng: random.Rng) {
 }
 
 fn Tableau.set_prices(edit self, prices: [Integer]) {
-  @cost = Row.new(prices.map(price => price.mul(@determinant)) + [zero], @determinant)
+  @cost = Row.new(prices.map(price => price.mul(@determinant)) + [zero, zero], @determinant)
 }
 
 // Adds a count, which the current audience needn't meet until the next `settle`.
@@ -99,7 +99,7 @@ fn Tableau.row_for(self, constant: Integer, factor: Int, group: Group) -> Row {
 
   scaled = @determinant.mul_int(factor)
   direct = @column_variables.map(variable => if is_member[variable] { scaled } else { zero })
-  var row = Row.new(direct + [constant.mul(@determinant)], @determinant)
+  var row = Row.new(direct + [constant.mul(@determinant), zero], @determinant)
   for at, variable in @row_variables {
     if is_member[variable] { row.add(factor, @rows[at].over(@determinant)) }
   }
@@ -114,6 +114,8 @@ fn Tableau.row_for_difference(self, added: Group, subtracted: Group) -> Row {
 }
 
 fn Tableau.constant_column(self) -> Size { @column_variables.size }
+
+fn Tableau.nudge_column(self) -> Size { @constant_column() + 1 }
 
 fn Tableau.is_fixed(self, variable: Size) -> Bool {
   if variable >= @first_tie() { return true }
@@ -161,14 +163,20 @@ fn Tableau.pivot(edit self, row: Size, column: Size) {
   swap(edit @row_variables[row], edit @column_variables[column])
 }
 
-// A row or a column that a pivot could use. The lowest score wins, and then the lowest variable.
-data Candidate { position: Size, variable: Size, score: Fraction }
+// A row or a column that a pivot could use. The nudge has the same denominator as the score.
+data Candidate { position: Size, variable: Size, score: Fraction, nudge: Integer = zero }
+
+// The lowest score wins, then the lowest nudge, and then the lowest variable.
+fn Candidate.beats(self, other: Candidate) -> Bool {
+  by_score = @score.compare(other.score)
+  if by_score != 0 { return by_score < 0 }
+
+  by_nudge = @nudge.mul(other.score.denominator).compare(other.nudge.mul(@score.denominator))
+  (by_nudge, @variable) < (0, other.variable)
+}
 
 fn keep_best(edit best: Candidate?, take candidate: Candidate) {
-  if best is some(held) {
-    if (held.score.compare(candidate.score), held.variable) < (0, candidate.variable) { return }
-  }
-
+  if best is some(held) and held.beats(candidate) { return }
   best = candidate
 }
 
@@ -291,12 +299,25 @@ pub fn Tableau.maximize_lead(edit self, first: Group, second: Group) -> Lead {
 
 // Pivots until the cost is least. If it has no least, this returns a column that lowers it forever.
 fn Tableau.lower_cost(edit self) -> Size? {
+  @draw_nudges()
   var pivots = 0
   loop {
     column = try @improving_column(pivots < @greedy_pivots)
-    row = @blocking_row(column) else return column
+    row = @blocking_row(column, pivots < @greedy_pivots) else return column
     @pivot(row, column)
     pivots += 1
+  }
+}
+
+// Where many rows are at 0, most pivots gain nothing, and can wander for a long time. So each value
+// is taken to be larger by a vanishingly small multiple of its nudge, which lets them gain a
+// little.
+fn Tableau.draw_nudges(edit self) {
+  var rng = random.new(1)
+  column = @nudge_column()
+  for at in 0..@rows.size {
+    nudge = if @is_fixed(@row_variables[at]) { 0 } else { 1 + rng.below(1000) }
+    @rows[at].set_numerator(column, @rows[at].divisor.mul_int(nudge))
   }
 }
 
@@ -326,13 +347,14 @@ fn Tableau.improving_column(self, is_greedy: Bool) -> Size? {
 }
 
 // Finds the row that first stops a column's variable from growing.
-fn Tableau.blocking_row(self, column: Size) -> Size? {
+fn Tableau.blocking_row(self, column: Size, is_greedy: Bool) -> Size? {
   var best: Candidate? = none
   for position, variable in @row_variables {
     row = @rows[position]
     if row.sign(column) < 0 or (row.sign(column) > 0 and @is_fixed(variable)) {
       score = ratio(row.numerator(@constant_column()), row.numerator(column))
-      keep_best(edit best, Candidate { position, variable, score })
+      nudge = if is_greedy { row.numerator(@nudge_column()) } else { zero }
+      keep_best(edit best, Candidate { position, variable, score, nudge })
     }
   }
 
