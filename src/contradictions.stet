@@ -88,11 +88,33 @@ fn Contradiction.is_checked(self, facts: Facts) -> Bool {
 // Tries without each count in turn, so that none is blamed that the contradiction doesn't need.
 fn narrowed(facts: Facts, refutation: Refutation, suspects: [Group]) -> Contradiction {
   var smallest = blamed(facts, refutation)
+  if refutation is :by_sum(_) { return narrowed_by_sums(smallest) }
+
   for count in copy smallest.named.counts {
     if not smallest.named.counts.has(count) { continue }
 
     others = Facts { ..smallest.named, counts: smallest.named.counts.filter(each => each != count) }
-    if refute_like(refutation, others, suspects) is some(next) { smallest = blamed(others, next) }
+    if find_audience(others, suspects) is :refuted(next) { smallest = blamed(others, next) }
+  }
+
+  smallest
+}
+
+// A sum is only traded for another sum, since a reader can check one by hand.
+fn narrowed_by_sums(take smallest: Contradiction) -> Contradiction {
+  var tableau = Tableau.new(smallest.named)
+  if tableau.settle() is none { panic("counts that a sum refutes can't be settled") }
+
+  for count in copy smallest.named.counts {
+    if not smallest.named.counts.has(count) { continue }
+
+    var others = copy tableau
+    others.remove(count)
+    sum = others.settle() else continue
+    smallest = blamed(others.facts, :by_sum(sum))
+    spares = others.facts.counts.filter(each => not smallest.named.counts.has(each))
+    for spare in spares { others.remove(spare) }
+    tableau = others
   }
 
   smallest
@@ -101,15 +123,4 @@ fn narrowed(facts: Facts, refutation: Refutation, suspects: [Group]) -> Contradi
 fn blamed(facts: Facts, refutation: Refutation) -> Contradiction {
   counts = facts.counts.filter(count => refutation.relies_on(count))
   Contradiction { named: Facts { ..facts, counts }, refutation }
-}
-
-// A sum is only traded for another sum, since a reader can check one by hand.
-fn refute_like(original: Refutation, facts: Facts, suspects: [Group]) -> Refutation? {
-  if original is :by_sum(_) {
-    var tableau = Tableau.new(facts)
-    return Refutation.by_sum(try tableau.settle())
-  }
-
-  :refuted(refutation) = find_audience(facts, suspects) else return none
-  refutation
 }

@@ -57,7 +57,12 @@ test "the verdict is the model's, and the counts that aren't named agree" (drawn
   for contradiction in found {
     for dropped in contradiction.named.counts {
       others = Facts { ..facts, counts: contradiction.named.counts.filter(each => each != dropped) }
-      expect refute_like(contradiction.refutation, others, []) is none
+      if contradiction.refutation is :by_sum(_) {
+        var afresh = Tableau.new(others)
+        expect afresh.settle() is none
+      } else {
+        expect find_audience(others) is not :refuted(_)
+      }
     }
   }
 }

@@ -76,6 +76,29 @@ pub fn Tableau.add(edit self, count: Count) {
   @facts.counts.push(count)
 }
 
+// Takes a count away. The next `settle` goes on from here, which is far quicker than starting
+// again.
+pub fn Tableau.remove(edit self, count: Count) {
+  at = @facts.counts.find(count) else panic("the tableau has the count")
+  slack = Size(@facts.combinations + at)
+
+  // Once its slack has a row, nothing else depends on the count.
+  if @column_variables.find(slack) is some(column) {
+    @pivot(@rows.find_where(row => row.sign(column) != 0) else panic("a slack moves a row"), column)
+  }
+
+  row = @row_variables.find(slack) else panic("the slack has a row")
+  _ = @rows.remove(row)
+  _ = @row_variables.remove(row)
+  _ = @facts.counts.remove(at)
+  for edit variable in @row_variables { variable -= Int(variable > slack) }
+  for edit variable in @column_variables { variable -= Int(variable > slack) }
+
+  // That pivot may have left a price below 0, which `settle` doesn't allow for.
+  var rng = random.new(1)
+  @draw_prices(edit rng)
+}
+
 // Adds that two groups have the same size, which also waits for the next `settle`.
 pub fn Tableau.tie(edit self, first: Group, second: Group) {
   @rows.push(@row_for_difference(second, first))

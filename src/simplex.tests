@@ -35,6 +35,23 @@ test "settling gives an audience that fits, or a sum that rules all of them out"
   }
 }
 
+test "a tableau settles without a count that's removed, whether or not it could before" (
+  drawn: List<Drawn>,
+  position: u8,
+) {
+  if drawn.is_empty() { return }
+
+  var facts = drawn_facts(drawn), tableau = Tableau.new(facts)
+  _ = tableau.settle()
+  tableau.remove(facts.counts.remove(Int(position) % drawn.size))
+  expect tableau.facts == facts
+  if tableau.settle() is some(sum) {
+    expect sum.limits(facts, group([]), zero) and sum.total().sign() < 0
+  } else {
+    expect tableau.example().fits(facts)
+  }
+}
+
 // The sum shows that no audience goes further, and the audience that no sum is tighter.
 test "the optimum's sum and its audience meet" (drawn: List<Drawn>, members: u8) {
   facts = drawn_facts(drawn + [Drawn { members: members | 0x0f, relation: :at_most, people: 4 }])
