@@ -115,6 +115,45 @@ test "a bound that another bound's audience meets is attainable, in either order
   })
 }
 
+// Whole people leave the group only every seventh size, from 85 up.
+test "an unconfirmed bound has an audience near it, and not one at the far end" with scenarios {
+  input = """
+    channels: email, webinar, search, social, video
+    email = 1605
+    webinar = 1210
+    search = 1796
+    social = 1778
+    video = 2445
+    email and webinar = 528
+    email and search = 554
+    email and social = 485
+    email and video = 640
+    webinar and search = 320
+    webinar and social = 413
+    webinar and video = 476
+    search and social = 457
+    search and video = 672
+    social and video = 763
+    only email = 222
+    only webinar = 206
+    only search = 506
+    only social = 432
+    only video = 787
+    exactly 3 channels = 917
+    ? at least 4 channels
+    """
+  stdout = """
+    reached: at least 4,887, at most 4,916 (unconfirmed)
+    at least 4 channels: at least 79 (unconfirmed), at most 148
+
+    """
+  with_tool(() => {
+    expect run_command("--brief", input: input) == CommandResult { stdout }
+    full = run_command("", input: input).stdout
+    expect [85, 92].any(size => full.contains("The nearest audience that was found has {size}:"))
+  })
+}
+
 test "contradictions are named, and nothing is answered" with scenarios {
   by_sum = """
     The counts contradict each other, so no question is answered.
