@@ -1,0 +1,53 @@
+#!/usr/bin/env python3
+"""Checks that the audience under each bound is within 16 people of it, wherever one can be."""
+import random
+import re
+import sys
+
+sys.dont_write_bytecode = True
+from audit import CHANNELS, QUESTIONS, Campaign, Count, audited, exact_counts, frequency, hidden_audience
+from audit import number, only, random_phrase, read, read_example, run, size_of, totals_and_pairs
+
+
+def drawn_campaign(seed):
+    rng = random.Random(seed)
+    channels = CHANNELS[: 5 + seed % 3]
+    hidden = hidden_audience(rng, rng.choice([100, 2000, 10**5, 10**7]), channels)
+    groups = totals_and_pairs(channels) + [*map(only, channels)]
+    groups += [frequency("exactly", n) for n in rng.sample(range(2, 6), rng.randint(0, 2))]
+    questions = [frequency("at least", rng.randint(3, 5)), random_phrase(rng, channels)]
+    return Campaign(channels, exact_counts(groups, hidden), {"reached": QUESTIONS["reached"], **dict(questions)})
+
+
+def read_bounds(sections, campaign):
+    """Yields each bound, as its question, its sign and its people, and the audience under it."""
+    for question, section in zip(campaign.questions, sections, strict=True):
+        for sign, text in zip([-1, 1], read(r"(.*?\n)\n(.*)", section)):
+            if not text.startswith("No upper bound"):
+                people, rows = read(r"At \w+ (\S+), .*?\n\w[^\n]*:\n(.+)", text)
+                yield question, sign, number(people), read_example(rows, campaign)
+
+
+def audit_nearest(seed):
+    campaign = drawn_campaign(seed)
+    summary, *sections = re.split(r"\n== .* ==\n", run(campaign).stdout)
+    assert run(campaign, ["--brief"]).stdout == summary, seed
+
+    bounds = list(read_bounds(sections, campaign))
+    for question, sign, people, example in bounds:
+        group = campaign.questions[question]
+        distance = abs(size_of(group, example) - people)
+        assert all(abs(size_of(group, rival) - people) >= distance for *_, rival in bounds), (seed, question)
+        audited["unconfirmed"] += distance > 0
+
+        # It may be further off only if a count that's any nearer contradicts the others.
+        if distance > 16:
+            nearer = Count(question, group, ">=" if sign > 0 else "<=", people - sign * 16)
+            result = run(campaign._replace(counts=campaign.counts + [nearer]))
+            assert result.returncode == 1, (seed, question, distance)
+
+
+if __name__ == "__main__":
+    for seed in range(200):
+        audit_nearest(seed)
+    assert audited["unconfirmed"] > 0
