@@ -1,9 +1,12 @@
 #!/usr/bin/env python3
 """Checks that one count that's off by one is dealt with in ten seconds, among all 28 pairs."""
+import random
 import sys
+from collections import Counter
 
 sys.dont_write_bytecode = True
 from audit import run_quickly, run_text, saved_input
+from audit import CHANNELS, exact_counts, frequency, only, reach_campaign, text_of, totals_and_pairs
 
 
 def audit_slip(text, slip):
@@ -23,5 +26,27 @@ def audit_saved():
     audit_slip(text.replace("exactly 5 channels = 2", "exactly 5 channels = 3"), "exactly 5 channels = 3")
 
 
+def drawn_campaign(seed):
+    """Its last count is the one that's off."""
+    rng = random.Random(seed)
+    chances = {name: rng.uniform(0.01, rng.choice([0.4, 0.7])) for name in CHANNELS}
+    people = range(rng.choice([100, 300, 1000]))
+    hidden = Counter(frozenset(name for name in CHANNELS if rng.random() < chances[name]) for _ in people)
+    groups = totals_and_pairs(CHANNELS) + [*map(only, CHANNELS)]
+    counts = exact_counts(groups + [frequency("exactly", n) for n in rng.sample(range(2, 9), 3)], hidden)
+    counts[-1] = counts[-1]._replace(people=abs(counts[-1].people + rng.choice([-1, 1])))
+    return reach_campaign(CHANNELS, counts)
+
+
+def audit_drawn(seed):
+    """Returns whether it takes whole people to show the slip. Some slips still leave an audience."""
+    campaign = drawn_campaign(seed)
+    result = run_quickly(text_of(campaign))
+    is_named = f"\n  line {len(campaign.counts) + 1}: " in result.stdout
+    assert result.returncode == (1 if is_named else 0), (seed, result)
+    return is_named and "whole people" in result.stdout
+
+
 if __name__ == "__main__":
     audit_saved()
+    assert sum(map(audit_drawn, range(60))) > 0
