@@ -4,13 +4,34 @@
 // this makes several short attempts, each with its own random prices and order of cases. The seed
 // is fixed, so the same facts always give the same result.
 import random
-import ./facts { Count, Example, Facts, FractionalAudience, FractionalExample, Group, zero }
+import ./facts {
+  Count, Example, Facts, FractionalAudience, FractionalExample, Group, max_channels, zero,
+}
 import ./refutations { Pin, Refutation, Split }
 import ./remainders
 import ./simplex { Fraction, Tableau }
 
-// How many times each attempt may split into cases.
-const attempt_splits: List<Size> = [40, 40, 40, 40, 80, 80, 160, 640]
+// No one way of choosing splits suits all counts, so the attempts take turns among these. One
+// that's layered splits on `layers_and_parts` first.
+table Tactic | is_layered: Bool {
+  plain      | false
+  layered    | true
+}
+
+// Each attempt's tactic, and how many times it may split into cases.
+const attempts: List<(Tactic, Size)> = [
+  (:plain, 40),
+  (:layered, 80),
+  (:plain, 40),
+  (:plain, 40),
+  (:layered, 80),
+  (:plain, 40),
+  (:plain, 80),
+  (:plain, 80),
+  (:plain, 160),
+  (:plain, 640),
+]
+
 const last_resort_splits: Size = 160
 
 // Trying every pin costs about as much as this many attempts, so it waits until they've failed.
@@ -47,9 +68,13 @@ pub fn find_audience(facts: Facts, suspects: [Group] = []) -> Finding {
 }
 
 fn propose(facts: Facts, suspects: [Group]) -> Finding {
-  var rng = random.new(1), given_up: FractionalExample? = none
-  for tried, splits in attempt_splits {
-    var attempt = Attempt { suspects: [], splits_left: splits }
+  // Each tactic has its own random numbers, so that tuning one doesn't change another's luck.
+  var rngs = Tactic.all.map(tactic => random.new(1 + Int(tactic)))
+  var given_up: FractionalExample? = none
+  for tried, (tactic, splits) in attempts {
+    edit rng = rngs[Int(tactic)]
+    first: List<Group> = if tactic.is_layered { layers_and_parts(facts.combinations) } else { [] }
+    var attempt = Attempt { tactic, suspects: first, splits_left: splits }
     var tableau = Tableau.new(facts)
     tableau.draw_prices(edit rng)
     if tableau.settle() is some(sum) { return :refuted(:by_sum(sum)) }
@@ -75,8 +100,24 @@ fn propose(facts: Facts, suspects: [Group]) -> Finding {
   }
 
   // Among a few people, a suspect has few sizes to try, however many combinations it has.
-  var last_resort = Attempt { suspects, splits_left: last_resort_splits }
-  last_resort.explore(Tableau.new(facts), 0, edit rng)
+  var last_resort = Attempt { tactic: :plain, suspects, splits_left: last_resort_splits }
+  last_resort.explore(Tableau.new(facts), 0, edit rngs[Int(Tactic.plain)])
+}
+
+// A layer is the people who saw some number of channels. The highest comes first, as it tends to
+// have the fewest sizes to try.
+fn layers(combinations: Size) -> List<Group> {
+  List.filled_by(max_channels, at => Group.frequency(combinations, at + 1, at + 1)).reversed()
+}
+
+// Returns the layers, and then each channel's part of each. Taken together, totals and pairs count
+// all the people in one of these alike, so they can trap a fraction there. Splitting on single
+// combinations would just move it around inside.
+fn layers_and_parts(combinations: Size) -> List<Group> {
+  whole = layers(combinations)
+  whole + whole.flat_map(layer => List.filled_by(max_channels, channel => {
+    Group.of(combinations, at => layer.has(at) and (at >> channel) & 1 == 1)
+  }))
 }
 
 // Refutes a settled tableau's facts if they leave the group no whole size.
@@ -128,7 +169,7 @@ fn contradiction_with(take tableau: Tableau, count: Count) -> Refutation? {
 }
 
 // It splits on single combinations only once all of its suspects have whole sizes.
-type Attempt { suspects: [Group], splits_left: Size }
+type Attempt { tactic: Tactic, suspects: [Group], splits_left: Size }
 
 fn Attempt.explore(edit self, take tableau: Tableau, depth: Int, edit rng: random.Rng) -> Finding {
   if tableau.settle() is some(sum) { return :refuted(:by_sum(sum)) }
@@ -140,29 +181,32 @@ fn Attempt.explore(edit self, take tableau: Tableau, depth: Int, edit rng: rando
   if @splits_left == 0 or depth == max_split_depth { return :undecided(tableau.example()) }
   @splits_left -= 1
 
-  split = match @suspects.first_where(group => not tableau.size_of(group).is_whole()) {
-    some(group) => Split { group, people: tableau.size_of(group).floor() }
-    none => Split {
-      group: lookalikes(tableau.facts, combination),
-      people: people[combination].floor(),
-    }
+  group = match @suspects.first_where(each => not tableau.size_of(each).is_whole()) {
+    some(suspect) => suspect
+    none => lookalikes(tableau.facts, combination)
   }
 
-  // The high case goes first. It places people for good, so it comes to an end much sooner.
-  var high_tableau = copy tableau
-  high_tableau.add(split.high_case())
-  high = match @explore(high_tableau, depth + 1, edit rng) {
-    :refuted(refutation) => refutation
-    :found(example) => return :found(example)
-    :undecided(example) => return :undecided(example)
-  }
+  size = tableau.size_of(group)
+  split = Split { group, people: size.floor() }
 
-  tableau.add(split.low_case())
-  match @explore(tableau, depth + 1, edit rng) {
-    :refuted(low) => :refuted(:by_cases(split, low, high))
-    :found(example) => :found(example)
-    :undecided(example) => :undecided(example)
-  }
+  // The high case places people for good, so a plain attempt ends much sooner if that goes first.
+  // The others do better to begin with the nearer case.
+  is_low_first = @tactic is not :plain and size.is_nearer_its_floor()
+  var cases = [split.high_case(), split.low_case()]
+  if is_low_first { cases.reverse() }
+
+  var first_tableau = copy tableau
+  first_tableau.add(cases[0])
+  first_finding = @explore(first_tableau, depth + 1, edit rng)
+  :refuted(first) = first_finding else return first_finding
+
+  tableau.add(cases[1])
+  second_finding = @explore(tableau, depth + 1, edit rng)
+  :refuted(second) = second_finding else return second_finding
+
+  :refuted(
+    if is_low_first { :by_cases(split, first, second) } else { :by_cases(split, second, first) }
+  )
 }
 
 // Returns the combinations that no count tells apart from this one. If they weren't split together,

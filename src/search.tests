@@ -35,14 +35,22 @@ fn odd_totals(others: [Count]) -> Facts {
   Facts { combinations: 8, counts: counts + others }
 }
 
+fn is_refuted_by_pin(facts: Facts) -> Bool {
+  var settled = Tableau.new(facts)
+  settled.settle() is none
+    and pinned_remainder(settled) is some(refutation)
+    and refutation is :by_pin(_, _, _, _)
+    and refutation.refutes(facts)
+    and find_audience(facts) is :refuted(_)
+}
+
 test "a remainder can use a size that the counts fix without stating it" {
   alone = count([1, 2, 4], :exactly, 1_000_001)
   expect find_audience(odd_totals([alone])) is :found(_)
-  expect find_audience(odd_totals([alone, count([7], :at_most, 0)]))
-    is :refuted(:by_pin(_, _, _, _))
+  expect is_refuted_by_pin(odd_totals([alone, count([7], :at_most, 0)]))
 
   between = [count([1, 2, 4, 7], :at_most, 1_000_001), count([1, 2, 4, 7], :at_least, 1_000_001)]
-  expect find_audience(odd_totals(between)) is :refuted(:by_pin(_, _, _, _))
+  expect is_refuted_by_pin(odd_totals(between))
 }
 
 // The totals count those who saw four channels four times, which leaves half a person among them.
@@ -64,6 +72,10 @@ test "a suspect shows a contradiction that the search alone gives up on" {
     ],
   }
 
-  expect find_audience(facts) is :undecided(_)
-  expect find_audience(facts, [Group.overlap(32, 3), fours]) is :refuted(_)
+  expect find_audience(facts) is :refuted(_)
+
+  // With a sixth channel that nothing counts, the half is in just a part of its layer.
+  wider = Facts { ..facts, combinations: 64 }
+  expect find_audience(wider) is :undecided(_)
+  expect find_audience(wider, [Group.overlap(32, 3), fours]) is :refuted(_)
 }

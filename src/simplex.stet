@@ -37,6 +37,14 @@ pub fn Fraction.floor(self) -> Integer { @divided().quotient }
 
 pub fn Fraction.is_whole(self) -> Bool { @divided().remainder.is_zero() }
 
+pub fn Fraction.is_nearer_its_floor(self) -> Bool {
+  @divided().remainder.mul_int(2).compare(@denominator) < 0
+}
+
+fn Fraction.numerator_over(self, determinant: Integer) -> Integer {
+  divide_exactly(@numerator.mul(determinant), @denominator)
+}
+
 // Starts from an empty audience, with a random price for one person in each combination.
 pub fn Tableau.new(facts: Facts, greedy_pivots: Size = 5_000) -> Tableau {
   one = Integer.from_int(1)
@@ -164,14 +172,20 @@ pub fn Tableau.people(self) -> List<Fraction> {
 
 // Returns the current audience, with its fractions over one denominator.
 pub fn Tableau.example(self) -> FractionalExample {
-  people = @people().map(each => divide_exactly(each.numerator.mul(@determinant), each.denominator))
+  people = @people().map(each => each.numerator_over(@determinant))
   FractionalExample { whole: Example { people }, scale: @determinant }
 }
 
 // Returns a group's size in the current audience.
 pub fn Tableau.size_of(self, group: Group) -> Fraction {
-  row = @row_for(zero, 1, group)
-  Fraction { numerator: row.numerator(@constant_column()), denominator: row.divisor }
+  var numerator = zero
+  for row, variable in @row_variables {
+    if variable < @facts.combinations and group.has(variable) {
+      numerator = numerator.add(@value(row).numerator_over(@determinant))
+    }
+  }
+
+  Fraction { numerator, denominator: @determinant }
 }
 
 fn Tableau.pivot(edit self, row: Size, column: Size) {
