@@ -12,21 +12,30 @@ import ./remainders
 import ./simplex { Fraction, Tableau }
 
 // No one way of choosing splits suits all counts, so the attempts take turns among these. One
-// that's layered splits on `layers_and_parts` first.
-table Tactic | is_layered: Bool {
-  plain      | false
-  layered    | true
+// that's layered splits on `layers_and_parts` first, and one that's steered sets new prices for
+// each split.
+table Tactic | is_layered: Bool | is_steered: Bool {
+  plain      | false            | false
+  layered    | true             | false
+  steered    | false            | true
+  both       | true             | true
 }
 
 // Each attempt's tactic, and how many times it may split into cases.
 const attempts: List<(Tactic, Size)> = [
   (:plain, 40),
   (:layered, 80),
+  (:steered, 80),
   (:plain, 40),
+  (:both, 80),
   (:plain, 40),
+  (:steered, 80),
+  (:both, 80),
   (:layered, 80),
   (:plain, 40),
   (:plain, 80),
+  (:steered, 80),
+  (:both, 160),
   (:plain, 80),
   (:plain, 160),
   (:plain, 640),
@@ -188,6 +197,7 @@ fn Attempt.explore(edit self, take tableau: Tableau, depth: Int, edit rng: rando
 
   size = tableau.size_of(group)
   split = Split { group, people: size.floor() }
+  if @tactic.is_steered { tableau.steer(split.group, edit rng) }
 
   // The high case places people for good, so a plain attempt ends much sooner if that goes first.
   // The others do better to begin with the nearer case.

@@ -27,6 +27,23 @@ test "an audience is found just if the model has one" (drawn: List<Drawn>) {
   }
 }
 
+test "each tactic alone finds an audience just if the model has one" (
+  drawn: List<Drawn>,
+  seed: u8,
+) {
+  counts = model.capped(drawn)
+  facts = drawn_facts(counts)
+  tactic = each(Tactic.all)
+  suspects: List<Group> = if tactic.is_layered { layers_and_parts(8) } else { [] }
+  var attempt = Attempt { tactic, suspects, splits_left: 1000 }, rng = random.new(seed)
+  finding = attempt.explore(Tableau.new(facts), 0, edit rng)
+  if model.fitting(counts).is_empty() {
+    expect finding is :refuted(refutation) and refutation.refutes(facts)
+  } else {
+    expect finding is :found(example) and example.fits(facts)
+  }
+}
+
 // The totals count those who saw two channels twice, which leaves half a person among them unless
 // somebody saw all three.
 fn odd_totals(others: [Count]) -> Facts {

@@ -70,6 +70,21 @@ pub fn Tableau.draw_prices(edit self, edit rng: random.Rng) {
   @set_prices(List.filled_by(@column_variables.size, _ => Integer.from_int(1 + rng.below(1000))))
 }
 
+// Draws prices that favor the columns that change a group's size most slowly. A pivot multiplies
+// the determinant by that rate, so a new count of the group then tends to shrink it, as in Euclid's
+// algorithm. Once it's 1, everyone is whole.
+pub fn Tableau.steer(edit self, group: Group, edit rng: random.Rng) {
+  rates = @row_for(zero, 1, group)
+  denominator = @determinant.pow(2)
+  prices = List.filled_by(@column_variables.size, column => {
+    rate = if rates.sign(column) == 0 { @determinant } else { rates.numerator(column) }
+    numerator = rate.mul(rate).mul_int(100 * (1 + rng.below(1000)))
+    Fraction { numerator, denominator: copy denominator }.floor().add_int(1 + rng.below(100))
+  })
+
+  @set_prices(prices)
+}
+
 fn Tableau.set_prices(edit self, prices: [Integer]) {
   @cost = Row.new(prices.map(price => price.mul(@determinant)) + [zero, zero], @determinant)
 }
