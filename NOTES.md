@@ -22,7 +22,6 @@
 ## Other rules
 - A bound that's rounded inward stays as it is, even if whole people may not meet it. It's then unconfirmed.
 - Counts that fit fractions of people, and yet no whole ones, are a contradiction. The search for that has a budget. When it gives up, the program warns, answers and exits with 0, though the counts may contradict each other.
-- An example for an unconfirmed bound is only looked for within 16 people of it. If none is found there, the "nearest" audience is one that was known already, which may be millions away.
 - A channel's name is one word of letters, digits, `-`, `_` and other non-ASCII characters, and its case matters. It can't be a word that begins or joins a phrase, such as `not` or `reached`.
 - A study's name follows the same rule, so it can't be `reached` either. It may be the same as a channel's.
 - The pairs that stand in for missing studies go by their first channel, and then their second, so `a and d` comes before `b and c`.

@@ -2,13 +2,27 @@
 import big { Integer }
 import ./bounds { Bound, Side }
 import ./contradictions { Contradiction }
-import ./facts { Count, Example, Facts, Group, max_channels }
+import ./facts { Count, Example, Facts, Group, Relation, max_channels }
 import ./search
 import ./simplex { Tableau }
 import ./sums { WeightedSum }
 
-// If no example meets a bound, these are the distances from it at which to look for one.
-const near_misses: List<Int> = [1, 2, 4, 16]
+// Where to look for an example, as a number of people from its bound.
+data Aim { distance: Int, is_exact: Bool = false }
+
+// If no example meets a bound, these are tried in turn. A search that's free to move toward the
+// bound can get stuck there, where only fractions fit, so some hold it at an exact distance.
+const near_misses: List<Aim> = [
+  Aim { distance: 1 },
+  Aim { distance: 2 },
+  Aim { distance: 4 },
+  Aim { distance: 16 },
+  Aim { distance: 16, is_exact: true },
+  Aim { distance: 15, is_exact: true },
+  Aim { distance: 11 },
+  Aim { distance: 40 },
+  Aim { distance: 1000 },
+]
 
 pub type Witness =
   | attaining(Example)
@@ -147,7 +161,7 @@ fn answer_all(facts: Facts, edit known: List<Example>, questions: [Group]) -> Li
   if settled.settle() is not none { panic("counts that no sum refutes can be settled") }
 
   answers = questions.map(question => bounds_alone(facts, settled, question))
-  find_examples(facts, answers, [0], edit known)
+  find_examples(facts, answers, [Aim { distance: 0 }], edit known)
 
   // Without a known audience, there's little hope of a near miss.
   if not known.is_empty() { find_examples(facts, answers, near_misses, edit known) }
@@ -183,33 +197,36 @@ fn bounds_alone(facts: Facts, settled: Tableau, question: Group) -> Answer {
   Answer { question, fewest, most }
 }
 
-fn find_examples(facts: Facts, answers: [Answer], distances: [Int], edit known: List<Example>) {
+fn find_examples(facts: Facts, answers: [Answer], aims: [Aim], edit known: List<Example>) {
   for answer in answers {
-    find_example(facts, answer.question, :lower, answer.fewest.bound, distances, edit known)
+    find_example(facts, answer.question, :lower, answer.fewest.bound, aims, edit known)
     if answer.most is :limited(most) {
-      find_example(facts, answer.question, :upper, most.bound, distances, edit known)
+      find_example(facts, answer.question, :upper, most.bound, aims, edit known)
     }
   }
 }
 
-// Looks within each distance of the bound in turn, until an audience that near is known.
+// Tries each aim in turn, until an audience that near is known.
 fn find_example(
   facts: Facts,
   question: Group,
   side: Side,
   bound: Bound,
-  distances: [Int],
+  aims: [Aim],
   edit known: List<Example>,
 ) {
-  for distance in distances {
-    aim = Count {
+  or_nearer: Relation = if side is :lower { :at_most } else { :at_least }
+  for aim in aims {
+    near = Count {
       group: copy question,
-      relation: if side is :lower { :at_most } else { :at_least },
-      people: bound.people.sub_int(side.sign * distance),
+      relation: or_nearer,
+      people: bound.people.sub_int(side.sign * aim.distance),
     }
 
-    if known.first() is some(first) and first.meets(aim) { return }
-    if search.find_audience(facts.assuming(aim)) is :found(example) {
+    if known.any(example => example.meets(near)) { return }
+
+    wanted = Count { ..near, relation: if aim.is_exact { :exactly } else { or_nearer } }
+    if search.find_audience(facts.assuming(wanted)) is :found(example) {
       known.push(example)
       return
     }

@@ -6,7 +6,8 @@ import sys
 
 sys.dont_write_bytecode = True
 from audit import CHANNELS, QUESTIONS, Campaign, Count, audited, exact_counts, frequency, hidden_audience
-from audit import number, only, random_phrase, read, read_example, run, size_of, totals_and_pairs
+from audit import number, only, random_phrase, read, read_example, run, run_text, saved_input
+from audit import size_of, totals_and_pairs
 
 
 def drawn_campaign(seed):
@@ -47,7 +48,15 @@ def audit_nearest(seed):
             assert result.returncode == 1, (seed, question, distance)
 
 
+def audit_stuck_at_bound():
+    """Whole people fit from 18,689 up, but a search has to be held at one size to find them."""
+    report = run_text(saved_input("stuck_at_bound.txt")).stdout
+    (size,) = read(r".*\nAt least 18,687, .*? was found has (\S+):.*", report)
+    assert 0 < number(size) - 18_687 <= 16, size
+
+
 if __name__ == "__main__":
+    audit_stuck_at_bound()
     for seed in range(200):
         audit_nearest(seed)
     assert audited["unconfirmed"] > 0
