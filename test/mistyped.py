@@ -24,6 +24,7 @@ def audit_saved():
     result = run_quickly(text, ["--brief"])
     assert (result.returncode, result.stdout) == (0, "reached: at least 271, at most 274\n"), result
     audit_slip(text.replace("exactly 5 channels = 2", "exactly 5 channels = 3"), "exactly 5 channels = 3")
+    audit_slip(saved_input("few_saw_all.txt"), "exactly 2 channels = 98")
 
 
 def drawn_campaign(seed):
