@@ -49,6 +49,9 @@ const attempts_before_pins = 4
 // Each level holds a tableau, and attempts that go this deep seldom end.
 const max_split_depth = 100
 
+// No prime that's tried can leave a remainder at this many sizes in a row.
+const max_pin_depth = 7
+
 pub type Finding =
   | found(Example)
   | refuted(Refutation)
@@ -160,8 +163,8 @@ fn pinned_remainder(settled: Tableau) -> Refutation? {
     Pinned { pin, fewer, more }
   })
 
-  counts = facts.counts + pinned.map(each => each.pin.exact_case())
-  remainder = try remainders.refute(Facts { ..facts, counts })
+  implied = Facts { ..facts, counts: facts.counts + pinned.map(each => each.pin.exact_case()) }
+  remainder = try remainder_by_layers(settled, implied)
   var refutation = copy remainder
   for each in pinned {
     if remainder.relies_on(each.pin.exact_case()) {
@@ -170,6 +173,37 @@ fn pinned_remainder(settled: Tableau) -> Refutation? {
   }
 
   refutation
+}
+
+// If the counts leave no remainder, a layer may have room for just a few sizes, which each do.
+fn remainder_by_layers(settled: Tableau, implied: Facts) -> Refutation? {
+  if remainders.refute(implied) is some(found) { return found }
+  for layer in layers(implied.combinations) {
+    if remainder_at_each_size(copy settled, implied, layer, 0) is some(found) { return found }
+  }
+
+  none
+}
+
+fn remainder_at_each_size(
+  take tableau: Tableau,
+  implied: Facts,
+  group: Group,
+  depth: Int,
+) -> Refutation? {
+  if tableau.settle() is some(sum) { return Refutation.by_sum(sum) }
+  if depth == max_pin_depth { return none }
+
+  pin = Pin { group: copy group, people: tableau.size_of(group).floor() }
+  exact = try remainders.refute(implied.assuming(pin.exact_case()))
+
+  var below = copy tableau
+  below.add(pin.fewer_case())
+  fewer = try remainder_at_each_size(below, implied, group, depth + 1)
+
+  tableau.add(pin.more_case())
+  more = try remainder_at_each_size(tableau, implied, group, depth + 1)
+  Refutation.by_pin(pin, fewer, more, exact)
 }
 
 fn contradiction_with(take tableau: Tableau, count: Count) -> Refutation? {

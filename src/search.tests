@@ -70,6 +70,15 @@ test "a remainder can use a size that the counts fix without stating it" {
   expect is_refuted_by_pin(odd_totals(between))
 }
 
+// The triples count each person three times, apart from those who saw all three channels.
+test "a layer with room for a few sizes is refuted if each leaves a remainder" {
+  triples: List<List<Int>> = [[1, 2, 3, 7], [1, 2, 4], [1, 3, 4], [2, 3, 4]]
+  facts = Facts { combinations: 8, counts: triples.map(triple => count(triple, :exactly, 101)) }
+  expect is_refuted_by_pin(facts.assuming(count([7], :at_most, 1)))
+  expect not is_refuted_by_pin(facts.assuming(count([7], :at_most, 2)))
+  expect find_audience(facts.assuming(count([7], :at_most, 2))) is :found(_)
+}
+
 // The totals count those who saw four channels four times, which leaves half a person among them.
 test "a suspect shows a contradiction that the search alone gives up on" {
   million = Integer.from_int(1_000_000)
