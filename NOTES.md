@@ -1,7 +1,7 @@
 # Notes
 
 ## Open questions about the spec
-- Which way should `--percent` round? The ticket doesn't say, and all its cases come out exactly. Rounding to the nearest tenth would break rules 1 and 8, so bounds are rounded outward, and widths and promises up. One person in three is then `at least 33.3%, at most 33.4%`, and `0.0 points wide`.
+None.
 
 ## Rules that must always hold
 1. No real audience that fits my counts falls outside a bound that I'm shown, in people or as a percentage.
@@ -18,6 +18,7 @@
 12. Where my questions are answered with `--percent`, only the figures before the evidence and their units differ from the report without it.
 13. No audience in my report is nearer to a bound than the one shown under it, so a bound that any of them meets is called attainable.
 14. `--brief` prints just what the full report has before its evidence.
+15. `--percent` rounds bounds outward, and widths and promises up. One person in three is `at least 33.3%, at most 33.4%`, and `0.0 points wide`.
 
 ## Other rules
 - A bound that's rounded inward stays as it is, even if whole people may not meet it. It's then unconfirmed.
@@ -37,6 +38,7 @@
 - A line ends with LF or CR LF. Any other line break inside one is refused, even in a comment: a lone CR, a vertical tab, a form feed, U+0085, U+2028 or U+2029.
 - Only the first line that can't be read is reported.
 - A question that's asked twice in the same words is answered once. Those from `--ask` come after the file's.
+- A contradiction needn't be the shortest there is. It names no count that it doesn't need, unless the search gives up on the rest.
 - A contradiction that's shown by a negative sum names each count that such a sum needs, even if fewer of them would rule out whole people.
 - When there are several contradictions, no count is named in two. So mending one may bring out another.
 - The same input always gives the same report.

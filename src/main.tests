@@ -709,6 +709,14 @@ test "a size that's known has no width, even between two percentages" with scena
   })
 }
 
+test "a count of one person in three is rounded outward on both sides" with scenarios {
+  input = "channels: a, b\neveryone = 3\na = 1\na and b = 1\n? a and b\n"
+  stdout = "reached: at least 33.3%, at most 100.0%\na and b: at least 33.3%, at most 33.4%\n"
+  with_tool(() => {
+    expect run_command("--percent --brief", input: input) == CommandResult { stdout }
+  })
+}
+
 test "--percent keeps the warning that the search gave up" with scenarios {
   stdout = """
     Fractions of people can fit these counts, but the search for whole people who do gave up.
