@@ -47,6 +47,8 @@ pub fn Row.sign(self, column: Size) -> Int {
 pub fn Row.set_numerator(edit self, column: Size, number: Integer) {
   if edit @numerators is :narrow(numbers) and number.to_int() is some(small) {
     numbers[column] = small
+  } else if edit @numerators is :wide(numbers) {
+    numbers[column] = number
   } else {
     var numbers = @numerators.widened()
     numbers[column] = number
@@ -108,6 +110,7 @@ fn Mix.of(self, own: Numerators, other: Numerators) -> Numerators {
 fn Mix.wide(self, own: Numerators, other: Numerators) -> Numerators {
   var mixed = own.widened()
   for at, added in other.widened() {
+    if added.is_zero() and mixed[at].is_zero() { continue }
     mixed[at] = divide_exactly(@first.mul(mixed[at]).add(@second.mul(added)), @divisor)
   }
 
