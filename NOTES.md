@@ -38,7 +38,7 @@ None.
 - A line ends with LF or CR LF. Any other line break inside one is refused, even in a comment: a lone CR, a vertical tab, a form feed, U+0085, U+2028 or U+2029.
 - Only the first line that can't be read is reported.
 - A question that's asked twice in the same words is answered once. Those from `--ask` come after the file's.
-- A contradiction needn't be the shortest there is. It names no count that it doesn't need, unless the search gives up on the rest.
+- A contradiction names no count that it doesn't need, unless the search gives up on the rest.
 - A contradiction that's shown by a negative sum names each count that such a sum needs, even if fewer of them would rule out whole people.
 - When there are several contradictions, no count is named in two. So mending one may bring out another.
 - The same input always gives the same report.
