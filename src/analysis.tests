@@ -12,12 +12,7 @@ test "the bounds hold for the model's audiences, and the examples are its extrem
   drawn: List<Drawn>,
   members: u8,
 ) {
-  // Many counts nearly always contradict each other, so keep each one that leaves an audience.
-  var counts = model.capped([])
-  for each in drawn {
-    if not model.fitting(counts + [each]).is_empty() { counts.push(each) }
-  }
-
+  counts = model.consistent(drawn)
   sizes = model.fitting(counts).map(audience => model.size_in(audience, members))
   question = drawn_group(members)
   :answered([Answer { fewest, most: :limited(most), .. }], true) = analyze(drawn_facts(counts), [

@@ -1,10 +1,10 @@
 // These tests run the real main on a simulated machine.
 import server/scenarios { CommandResult, run_command, start_command }
 
-const two_channels = "channels: email, webinar\nemail = 1,200\nwebinar = 300\n"
+const email_and_webinar = "channels: email, webinar\nemail = 1,200\nwebinar = 300\n"
 
 fn with_tool(scene: fn()) {
-  scenarios.run(main, autostart: false, files: [("in", two_channels)], scene)
+  scenarios.run(main, autostart: false, files: [("in", email_and_webinar)], scene)
 }
 
 // Each two of three separate groups have `people` between them.
@@ -50,7 +50,7 @@ test "each bound has its sum and its example" with scenarios {
     """
   with_tool(() => {
     expect run_command("in --ask 'no email'") == CommandResult { stdout }
-    expect run_command(each("", "-"), input: two_channels + "? no email")
+    expect run_command(each("", "-"), input: email_and_webinar + "? no email")
       == CommandResult { stdout }
   })
 }
@@ -154,16 +154,24 @@ test "an unconfirmed bound has an audience near it, and not one at the far end" 
   })
 }
 
-test "contradictions are named, and nothing is answered" with scenarios {
+test "contradictions are named, and nothing is answered or advised" with scenarios {
+  overlap_too_large = """
+    channels: email, webinar
+    {each("", "study crm: email and webinar")}
+    email = 1,200
+    webinar = 300
+    email and webinar >= 301
+    ? email
+    """
   by_sum = """
     The counts contradict each other, so no question is answered.
 
     No audience fits:
-      line 3: webinar = 300
-      line 4: email and webinar >= 301
+      line 4: webinar = 300
+      line 5: email and webinar >= 301
     For any audience, this sum would be 0 or more:
-      +1 x  300  line 3: webinar = 300
-      -1 x  301  line 4: email and webinar >= 301
+      +1 x  300  line 4: webinar = 300
+      -1 x  301  line 5: email and webinar >= 301
       = -1
 
     """
@@ -179,8 +187,8 @@ test "contradictions are named, and nothing is answered" with scenarios {
 
     """
   with_tool(() => {
-    options = each("", "--brief", "--next", "--next --brief")
-    expect run_command(options, input: two_channels + "email and webinar >= 301\n? email")
+    options = each("", "--brief", "--next", "--next --brief", "--percent")
+    expect run_command(options, input: overlap_too_large)
       == CommandResult { exit_code: 1, stdout: by_sum }
     expect run_command(options, input: triangle("=", 7))
       == CommandResult { exit_code: 1, stdout: by_cases }
@@ -324,7 +332,7 @@ test "each --ask is answered once, after the file's questions" with scenarios {
     """
   with_tool(() => {
     result =
-      run_command("--ask 'only email' -a webinar -a email", input: two_channels + "? webinar")
+      run_command("--ask 'only email' -a webinar -a email", input: email_and_webinar + "? webinar")
     expect result.stdout.starts_with(summary)
   })
 }
@@ -336,18 +344,23 @@ test "--brief stops before the evidence" with scenarios {
   })
 }
 
-test "--brief keeps the warning that the search gave up" with scenarios {
-  stdout = """
-    Fractions of people can fit these counts, but the search for whole people who do gave up.
-    The counts may contradict each other. If they don't, these bounds hold.
+const warning = """
+  Fractions of people can fit these counts, but the search for whole people who do gave up.
+  The counts may contradict each other. If they don't, these bounds hold.
 
-    reached: at least 2,000,002 (unconfirmed), with no upper bound
 
-    """
+  """
+
+test "every option keeps the warning that the search gave up" with scenarios {
+  stdout = warning + "reached: at least 2,000,002 (unconfirmed), with no upper bound\n"
+  in_percent = warning + "reached: at least 20.0% (unconfirmed), at most 70.1% (unconfirmed)\n"
+  with_market = uneven_fours + "f <= 5,000,000\neveryone = 10,000,000"
   with_tool(() => {
     expect run_command("--brief", input: uneven_fours) == CommandResult { stdout }
     expect run_command("--brief --next", input: uneven_fours + "study survey: reached")
       == CommandResult { stdout: stdout + "  now unlimited\n  after survey: at most 0 wide\n" }
+    expect run_command("--percent --brief", input: with_market)
+      == CommandResult { stdout: in_percent }
   })
 }
 
@@ -510,31 +523,6 @@ test "just one pair is sure to narrow the reach of eight channels" with scenario
     """
   with_tool(() => {
     expect run_command("--next --brief", input: input) == CommandResult { stdout }
-  })
-}
-
-test "contradictory counts get no advice" with scenarios {
-  input = """
-    channels: email, webinar
-    study crm: email and webinar
-    email = 1,200
-    webinar = 300
-    email and webinar >= 301
-    """
-  stdout = """
-    The counts contradict each other, so no question is answered.
-
-    No audience fits:
-      line 4: webinar = 300
-      line 5: email and webinar >= 301
-    For any audience, this sum would be 0 or more:
-      +1 x  300  line 4: webinar = 300
-      -1 x  301  line 5: email and webinar >= 301
-      = -1
-
-    """
-  with_tool(() => {
-    expect run_command("--next --brief", input: input) == CommandResult { exit_code: 1, stdout }
   })
 }
 
@@ -701,33 +689,15 @@ test "--percent rounds bounds outward, and widths and promises up" with scenario
   })
 }
 
-test "a size that's known has no width, even between two percentages" with scenarios {
-  stdout = "reached: at least 33.3%, at most 33.4%\n  now 0.0 points wide\n"
+test "one person in three is rounded outward on both sides, and yet has no width" with scenarios {
+  third = "at least 33.3%, at most 33.4%"
+  in_channel = "channels: tv\neveryone = 3\ntv = 1"
+  in_overlap = "channels: a, b\neveryone = 3\na = 1\na and b = 1\n? a and b\n"
   with_tool(() => {
-    expect run_command("--percent --next --brief", input: "channels: tv\neveryone = 3\ntv = 1")
-      == CommandResult { stdout }
-  })
-}
-
-test "a count of one person in three is rounded outward on both sides" with scenarios {
-  input = "channels: a, b\neveryone = 3\na = 1\na and b = 1\n? a and b\n"
-  stdout = "reached: at least 33.3%, at most 100.0%\na and b: at least 33.3%, at most 33.4%\n"
-  with_tool(() => {
-    expect run_command("--percent --brief", input: input) == CommandResult { stdout }
-  })
-}
-
-test "--percent keeps the warning that the search gave up" with scenarios {
-  stdout = """
-    Fractions of people can fit these counts, but the search for whole people who do gave up.
-    The counts may contradict each other. If they don't, these bounds hold.
-
-    reached: at least 20.0% (unconfirmed), at most 70.1% (unconfirmed)
-
-    """
-  with_tool(() => {
-    input = uneven_fours + "f <= 5,000,000\neveryone = 10,000,000"
-    expect run_command("--percent --brief", input: input) == CommandResult { stdout }
+    expect run_command("--percent --next --brief", input: in_channel)
+      == CommandResult { stdout: "reached: {third}\n  now 0.0 points wide\n" }
+    expect run_command("--percent --brief", input: in_overlap)
+      == CommandResult { stdout: "reached: at least 33.3%, at most 100.0%\na and b: {third}\n" }
   })
 }
 
@@ -735,41 +705,20 @@ test "--percent is refused without a market" with scenarios {
   capped = "channels: tv, radio\neveryone <= 2,000,000\ntv = 1,400,000\nradio = 900,000\n"
   stderr = "reach: --percent needs a count of `everyone` above 0, as in \"everyone = 50,000\"\n"
   with_tool(() => {
-    input = each(capped, "channels: tv\neveryone = 0\n", two_channels, uneven_fours)
+    input = each(capped, "channels: tv\neveryone = 0\n", email_and_webinar, uneven_fours)
     expect run_command(each("--percent", "--percent --brief"), input: input)
       == CommandResult { exit_code: 2, stderr }
   })
 }
 
-test "a contradiction is reported before a missing market" with scenarios {
-  input = """
-    channels: tv, radio
-    tv = 100
-    tv and radio = 101
-    """
-  stdout = """
-    The counts contradict each other, so no question is answered.
-
-    No audience fits:
-      line 2: tv = 100
-      line 3: tv and radio = 101
-    For any audience, this sum would be 0 or more:
-      +1 x  100  line 2: tv = 100
-      -1 x  101  line 3: tv and radio = 101
-      = -1
-
-    """
+test "--percent changes no contradiction, whether the market is missing or is part of it"
+    with scenarios {
   with_tool(() => {
-    expect run_command("--percent", input: input) == CommandResult { exit_code: 1, stdout }
-  })
-}
-
-test "--percent changes no contradiction, even one about the market" with scenarios {
-  with_tool(() => {
-    input = two_channels + each(
-      "everyone = 0",
-      "everyone = 2,000\nemail or no email = 3,000",
-      "everyone = 2,000\nemail and webinar = 301",
+    input = each(
+      "channels: tv, radio\ntv = 100\ntv and radio = 101",
+      email_and_webinar + "everyone = 0",
+      email_and_webinar + "everyone = 2,000\nemail or no email = 3,000",
+      email_and_webinar + "everyone = 2,000\nemail and webinar = 301",
     )
     plain = run_command("", input: input)
     expect plain.exit_code == 1 and run_command("--percent", input: input) == plain
@@ -778,7 +727,7 @@ test "--percent changes no contradiction, even one about the market" with scenar
 
 test "the help's example of --percent is what it prints" with scenarios {
   line = "reached: at least 69.0%, at most 75.0%"
-  input = two_channels + "email and webinar <= 120\neveryone = 2,000"
+  input = email_and_webinar + "email and webinar <= 120\neveryone = 2,000"
   with_tool(() => {
     expect run_command("--help").stdout.contains("--percent prints \"{line}\"")
     expect run_command("--percent --brief", input: input).stdout == "{line}\n"
@@ -791,10 +740,10 @@ test "input that can't be read is refused" with scenarios {
 
     """
   with_tool(() => {
-    expect run_command("", input: two_channels + "radio = 5")
+    expect run_command("", input: email_and_webinar + "radio = 5")
       == CommandResult { exit_code: 2, stderr: refusal }
     bad_study = "study panel: email and webinar, email and radio"
-    expect run_command(each("", "--next"), input: two_channels + bad_study)
+    expect run_command(each("", "--next"), input: email_and_webinar + bad_study)
       == CommandResult { exit_code: 2, stderr: refusal }
     expect run_command("in --ask not")
       == CommandResult { exit_code: 2, stderr: "reach: --ask: expected a channel at the end\n" }

@@ -43,6 +43,17 @@ pub fn fitting(drawn: [Drawn]) -> List<List<Int>> {
   all_audiences.filter(audience => fits_all(audience, drawn))
 }
 
+// Many counts nearly always contradict each other, so this starts with the cap, and keeps each one
+// that leaves an audience.
+pub fn consistent(drawn: [Drawn]) -> List<Drawn> {
+  var counts = capped([])
+  for each in drawn {
+    if not fitting(counts + [each]).is_empty() { counts.push(each) }
+  }
+
+  counts
+}
+
 // The widest range that the question has among those audiences, for any results of a study.
 pub fn widest_after(drawn: [Drawn], question: u8, measured: [u8]) -> Int {
   var sizes_by_results = Map<List<Int>, List<Int>>(), widest = 0

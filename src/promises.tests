@@ -70,12 +70,7 @@ test "the model's audiences that agree on a study are no further apart than its 
   asked: u8,
   measured: [u8; 2],
 ) {
-  // Many counts nearly always contradict each other, so keep each one that leaves an audience.
-  var counts = model.capped([])
-  for each in drawn {
-    if not model.fitting(counts + [each]).is_empty() { counts.push(each) }
-  }
-
+  counts = model.consistent(drawn)
   study = Study { name: "study", groups: measured.map(members => drawn_group(members)) }
   promise = promised(drawn_facts(counts), drawn_group(asked), study) else panic("there's a cap")
   expect model.widest_after(counts, asked, measured) <= promise
