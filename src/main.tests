@@ -31,6 +31,30 @@ test "--brief stops before the evidence" with scenarios {
   })
 }
 
+test "a byte-order mark, CR LF, a long count and names that differ by case are all read"
+    with scenarios {
+  lines = [
+    "\u{feff}# Spring",
+    "channels: tv, TV",
+    "",
+    "tv = 100,000,000,000,000,000,000,001 # a long count",
+    "TV>=5",
+    "TV <= 7",
+    "? only tv",
+    "? reached",
+  ]
+  stdout = """
+    reached: at least 100,000,000,000,000,000,000,001, at most 100,000,000,000,000,000,000,008
+    only tv: at least 99,999,999,999,999,999,999,994, at most 100,000,000,000,000,000,000,001
+    TV: at least 5, at most 7
+
+    """
+  with_tool(() => {
+    expect run_command("- --brief -a 'only  tv' --ask TV", input: lines.join("\r\n") + "\r\n")
+      == CommandResult { stdout }
+  })
+}
+
 test "input that can't be read is refused" with scenarios {
   refusal = """
     reach: line 4: "radio" isn't one of the channels: email, webinar
@@ -50,6 +74,20 @@ test "input that can't be read is refused" with scenarios {
     scenarios.write_file("latin", [u8(0xe9)])
     expect run_command("latin")
       == CommandResult { exit_code: 2, stderr: "reach: the input isn't UTF-8 text\n" }
+  })
+}
+
+test "only the first line that can't be read is reported" with scenarios {
+  input = """
+    channels: email, webinar, search
+    email = 900
+    ? email and webinar or search
+    radio = 5
+    """
+  with_tool(() => {
+    result = run_command("", input: input)
+    expect result.exit_code == 2 and result.stdout == "" and result.stderr.lines().size == 1
+    expect result.stderr.starts_with("reach: line 3: ") and result.stderr.contains("parentheses")
   })
 }
 

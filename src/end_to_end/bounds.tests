@@ -54,6 +54,38 @@ test "a fractional bound is rounded inward" with scenarios {
   })
 }
 
+test "a rounded bound is attainable if whole people meet it" with scenarios {
+  input = """
+    channels: tv, radio, print
+    at least 2 channels = 0
+    tv or radio <= 301
+    radio or print <= 301
+    tv or print <= 301
+    """
+  stdout = """
+    reached: at least 0, at most 451
+
+    == reached ==
+    At least 0, whatever the counts (the empty sum).
+    Attainable, as in this audience:
+      nobody at all
+
+    At most 451, by this sum:
+      +1/2 x  301  line 3: tv or radio <= 301
+      +1/2 x  301  line 4: radio or print <= 301
+      +1/2 x  301  line 5: tv or print <= 301
+      = 903/2, which rounds down to 451
+    Attainable, as in this audience:
+      151  only tv
+      150  only radio
+      150  only print
+
+    """
+  with_tool(() => {
+    expect run_command("", input: input) == CommandResult { stdout }
+  })
+}
+
 test "a bound that takes half people isn't called attainable" with scenarios {
   input = "channels: a, b, c\nexactly 2 channels = 0\na or b = 1\nb or c = 1\na or c = 1"
   with_tool(() => {
@@ -62,6 +94,62 @@ test "a bound that takes half people isn't called attainable" with scenarios {
     expect stdout.contains(
       "Unconfirmed. The nearest audience that was found has 1:\n  1  only a and b and c\n"
     )
+  })
+}
+
+test "one report can have rounded, unconfirmed and missing bounds" with scenarios {
+  input = """
+    channels: a, b, c
+    exactly 2 channels = 0
+    a or b = 1
+    b or c = 1
+    a or c = 1
+    ? a and b and c
+    ? not reached
+    """
+  stdout = """
+    reached: at least 1, at most 1
+    a and b and c: at least 0 (unconfirmed), at most 1
+    not reached: at least 0, with no upper bound
+
+    == reached ==
+    At least 1, by this sum:
+      +1 x  1  line 3: a or b = 1
+      = 1
+    Attainable, as in this audience:
+      1  only a and b and c
+
+    At most 1, by this sum:
+      -1/2 x  0  line 2: exactly 2 channels = 0
+      +1/2 x  1  line 3: a or b = 1
+      +1/2 x  1  line 4: b or c = 1
+      +1/2 x  1  line 5: a or c = 1
+      = 3/2, which rounds down to 1
+    Attainable, as in this audience:
+      1  only a and b and c
+
+    == a and b and c ==
+    At least 0, whatever the counts (the empty sum).
+    Unconfirmed. The nearest audience that was found has 1:
+      1  only a and b and c
+
+    At most 1, by this sum:
+      -1 x  0  line 2: exactly 2 channels = 0
+      +1 x  1  line 3: a or b = 1
+      = 1
+    Attainable, as in this audience:
+      1  only a and b and c
+
+    == not reached ==
+    At least 0, whatever the counts (the empty sum).
+    Attainable, as in this audience:
+      1  only a and b and c
+
+    No upper bound, since no count limits "not reached".
+
+    """
+  with_tool(() => {
+    expect run_command("", input: input) == CommandResult { stdout }
   })
 }
 

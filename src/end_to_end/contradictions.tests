@@ -44,6 +44,41 @@ test "contradictions are named, and nothing is answered or advised" with scenari
   })
 }
 
+test "separate contradictions are named in turn, each with its own argument" with scenarios {
+  input = """
+    channels: tv, radio, print, search
+    search = 80
+    at least 2 channels = 0
+    tv or radio = 7
+    radio or print = 7
+    tv or print = 7
+    only search >= 95
+    ? tv
+    """
+  stdout = """
+    The counts contradict each other, so no question is answered.
+
+    No audience fits:
+      line 2: search = 80
+      line 7: only search >= 95
+    For any audience, this sum would be 0 or more:
+      +1 x  80  line 2: search = 80
+      -1 x  95  line 7: only search >= 95
+      = -15
+
+    No audience fits:
+      line 3: at least 2 channels = 0
+      line 4: tv or radio = 7
+      line 5: radio or print = 7
+      line 6: tv or print = 7
+    Fractions of people could, but whole people can't.
+
+    """
+  with_tool(() => {
+    expect run_command("", input: input) == CommandResult { exit_code: 1, stdout }
+  })
+}
+
 // These leave half a person among those who saw two of a, b and c, if nobody saw all three.
 const odd_counts = """
   channels: a, b, c, d
@@ -55,11 +90,27 @@ const odd_counts = """
   """
 
 test "an odd total that has to be even is a contradiction" with scenarios {
+  stdout = """
+    The counts contradict each other, so no question is answered.
+
+    No audience fits:
+      line 2: a and no d = 1,000,000
+      line 3: b and no d = 1,000,000
+      line 4: c and no d = 1,000,000
+      line 5: exactly 1 channel and no d = 1,000,001
+      line 6: only a and b and c = 0
+    For whole people, this sum would be a multiple of 2:
+      +1 x  1,000,000  line 2: a and no d = 1,000,000
+      +1 x  1,000,000  line 3: b and no d = 1,000,000
+      +1 x  1,000,000  line 4: c and no d = 1,000,000
+      +1 x  1,000,001  line 5: exactly 1 channel and no d = 1,000,001
+      +1 x          0  line 6: only a and b and c = 0
+      = 4,000,001
+
+    """
   with_tool(() => {
-    result = run_command("", input: odd_counts + "only a and b and c = 0")
-    expect result.exit_code == 1
-    expect result.stdout.contains("For whole people, this sum would be a multiple of 2:\n")
-    expect result.stdout.ends_with("line 6: only a and b and c = 0\n  = 4,000,001\n")
+    expect run_command("", input: odd_counts + "only a and b and c = 0")
+      == CommandResult { exit_code: 1, stdout }
   })
 }
 
@@ -173,5 +224,27 @@ test "every option keeps the warning that the search gave up" with scenarios {
       == CommandResult { stdout: stdout + "  now unlimited\n  after survey: at most 0 wide\n" }
     expect run_command("--percent --brief", input: with_market)
       == CommandResult { stdout: in_percent }
+  })
+}
+
+// Everyone saw none, four or eight channels, so the totals have to add up to a multiple of 4.
+test "counts that the search can't refute are answered after the warning" with scenarios {
+  set_time_limit(120s)
+  input = """
+    channels: a, b, c, d, e, f, g, h
+    a = 50,000
+    b = 50,000
+    c = 50,000
+    d = 50,000
+    e = 50,000
+    f = 50,000
+    g = 50,000
+    h = 50,002
+    at most 3 channels = 0
+    at least 5 channels and at most 7 channels = 0
+    """
+  stdout = warning + "reached: at least 50,002 (unconfirmed), at most 100,000 (unconfirmed)\n"
+  with_tool(() => {
+    expect run_command("--brief", input: input) == CommandResult { stdout }
   })
 }

@@ -198,3 +198,54 @@ test "a question's evidence ends with the proof of each promise" with scenarios 
       == CommandResult { stdout: plain.replace("\n\n== ", "\n{advice}\n== ") + proof_text }
   })
 }
+
+test "a limit that proves a bound is left out of a promise that doesn't need it" with scenarios {
+  input = """
+    channels: email, webinar
+    email = 900
+    webinar = 250
+    email and webinar <= 100
+    study crm: email and webinar
+    """
+  stdout = """
+    reached: at least 1,050, at most 1,150
+      now 100 wide
+      after crm: at most 0 wide
+
+    == reached ==
+    At least 1,050, by this sum:
+      +1 x  900  line 2: email = 900
+      +1 x  250  line 3: webinar = 250
+      -1 x  100  line 4: email and webinar <= 100
+      = 1,050
+    Attainable, as in this audience:
+      800  only email
+      150  only webinar
+      100  only email and webinar
+
+    At most 1,150, by this sum:
+      +1 x  900  line 2: email = 900
+      +1 x  250  line 3: webinar = 250
+      = 1,150
+    Attainable, as in this audience:
+      900  only email
+      250  only webinar
+
+    After crm, at most 0 wide, by these sums:
+      Upper:
+        +1 x  900  line 2: email = 900
+        +1 x  250  line 3: webinar = 250
+        -1 x    ?  unknown: email and webinar
+        = 1,150 and the unknowns
+      Lower:
+        +1 x  900  line 2: email = 900
+        +1 x  250  line 3: webinar = 250
+        -1 x    ?  unknown: email and webinar
+        = 1,150 and the unknowns
+      Upper less lower = 0
+
+    """
+  with_tool(() => {
+    expect run_command("--next", input: input) == CommandResult { stdout }
+  })
+}
