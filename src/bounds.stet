@@ -100,9 +100,11 @@ fn checked_bound(facts: Facts, group: Group, side: Side, optimum: Optimum) -> Bo
 
   divisor = optimum.times.mul_int(side.sign)
   if divisor.compare(zero) <= 0 { return none }
-  if not optimum.sum.limits(facts, group, optimum.times) { return none }
 
-  total = optimum.sum.total()
+  sum = WeightedSum.of(facts.counts, optimum.count_weights)
+  if not sum.limits(facts, group, optimum.times) { return none }
+
+  total = sum.total()
   example = optimum.example
   if not example.fits(facts) { return none }
   if optimum.times.mul(example.whole.size_of(group)).compare(example.scale.mul(total)) != 0 {
@@ -110,12 +112,7 @@ fn checked_bound(facts: Facts, group: Group, side: Side, optimum: Optimum) -> Bo
   }
 
   division = try total.div_rem_floor(divisor)
-  bound = Bound {
-    people: division.quotient.mul_int(side.sign),
-    sum: optimum.sum,
-    times: optimum.times,
-  }
-
+  bound = Bound { people: division.quotient.mul_int(side.sign), sum, times: optimum.times }
   proof met_bound_is_tightest(bound, facts, group, side, example.audience())
   bound
 }

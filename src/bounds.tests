@@ -32,12 +32,13 @@ test "a sum that's true but isn't the tightest gives no bound" {
   // The empty sum shows that the reach is at least 0. Each audience misses 0 or breaks a count.
   (people, scale) = each(([0, 6, 2, 4], 1), ([0, 0, 0, 0], 1), ([0, 0, 0, 0], 0))
   loose = Optimum {
-    sum: WeightedSum { terms: [] },
+    count_weights: [zero, zero, zero],
+    tie_weights: [],
     times: Integer.from_int(-1),
     example: FractionalExample { whole: example(people), scale: Integer.from_int(scale) },
   }
 
-  expect loose.sum.limits(two_channels(), group([1, 2, 3]), loose.times)
+  expect WeightedSum { terms: [] }.limits(two_channels(), group([1, 2, 3]), loose.times)
   expect checked_bound(two_channels(), group([1, 2, 3]), :lower, loose) is none
 }
 

@@ -1,7 +1,5 @@
-import big { Integer }
 import ./model
-import ./samples { Drawn, count, drawn_facts, triangle, two_channels }
-import ./sums { Term, WeightedSum }
+import ./samples { Drawn, count, drawn_facts, triangle, two_channels, weighted }
 
 fn named(counts: List<Count>) -> List<List<Count>> {
   :contradictory(found) = judge(Facts { combinations: 8, counts }, []) else return []
@@ -34,9 +32,7 @@ test "counts that only half people fit are named" {
 test "a count that an argument about whole people uses, but doesn't need, isn't named" {
   needed = triangle(:exactly, 7)
   spare = count([0], :exactly, 3)
-  terms = needed.counts.map(each => Term { weight: Integer.from_int(1), count: each })
-    + [Term { weight: Integer.from_int(2), count: spare }]
-  refutation = Refutation.by_remainder(WeightedSum { terms }, 2)
+  refutation = Refutation.by_remainder(weighted(needed.counts + [spare], [1, 1, 1, 2]), 2)
   expect refutation.refutes(needed.assuming(spare))
   expect narrowed(needed.assuming(spare), refutation, []).named == needed
 }

@@ -4,10 +4,10 @@
 // study. The solver takes those as one audience with twice the combinations, in two halves.
 import big { Integer }
 import ./facts { Count, Example, Facts, FractionalExample, Group, zero }
-import ./simplex { Tableau }
+import ./simplex { Optimum, Tableau }
 import ./studies { Study }
 import ./sum_pairs { Couple, SumPair }
-import ./sums { Term, WeightedSum }
+import ./sums { WeightedSum }
 
 // The exact promise is the sums' total over `times`, and `people` is that rounded down.
 pub data Promise { people: Integer, sums: SumPair, times: Integer }
@@ -199,12 +199,12 @@ pub fn find_promise(facts: Facts, take twice: Tableau, question: Group, study: S
   if twice.settle() is not none { panic("an audience agrees with itself") }
 
   match twice.maximize_lead(in_first_half(question, size), in_second_half(question, size)) {
-    :greatest(count_weights, tie_weights, times, example) => {
+    :greatest(Optimum { count_weights, tie_weights, times, example }) => {
       results = study.groups.map(group => Count { group, relation: :exactly, people: zero })
       sums = SumPair {
-        upper: weighted(facts.counts, count_weights[..facts.counts.size]),
-        lower: weighted(facts.counts, count_weights[facts.counts.size..]),
-        unknowns: weighted(results, tie_weights),
+        upper: WeightedSum.of(facts.counts, count_weights[..facts.counts.size]),
+        lower: WeightedSum.of(facts.counts, count_weights[facts.counts.size..]),
+        unknowns: WeightedSum.of(results, tie_weights),
       }
 
       met_by = Twins.from_halves(example.whole, example.scale)
@@ -219,9 +219,4 @@ pub fn find_promise(facts: Facts, take twice: Tableau, question: Group, study: S
       none
     }
   }
-}
-
-fn weighted(counts: [Count], weights: [Integer]) -> WeightedSum {
-  terms = List.filled_by(counts.size, at => Term { weight: weights[at], count: counts[at] })
-  WeightedSum { terms: terms.filter(term => not term.weight.is_zero()) }
 }

@@ -1,14 +1,6 @@
-import ./samples { count, group, triangle }
-import ./sums { Term }
+import ./samples { count, group, triangle, weighted }
 
-fn by_sum(counts: [Count], weights: [Int]) -> Refutation {
-  terms = List.filled_by(counts.size, at => Term {
-    weight: Integer.from_int(weights[at]),
-    count: counts[at],
-  })
-
-  :by_sum(WeightedSum { terms })
-}
+fn by_sum(counts: [Count], weights: [Int]) -> Refutation { :by_sum(weighted(counts, weights)) }
 
 test "an overlap that's larger than its channel is refuted, and one that's as large isn't" {
   overlap = each(10, 11)

@@ -3,7 +3,7 @@
 import big { Integer }
 import ./facts { Count, Facts }
 import ./refutations { Refutation }
-import ./sums { Term, WeightedSum }
+import ./sums { WeightedSum }
 
 // A person sees at most eight channels, so these are the primes that counts tend to bring in.
 const primes: List<Int> = [2, 3, 5, 7]
@@ -12,15 +12,8 @@ pub fn refute(facts: Facts) -> Refutation? {
   counts = facts.counts.filter(count => count.relation is :exactly)
   for prime in primes {
     weights = weights_with_remainder(facts.combinations, counts, prime) else continue
-    terms = List.filled_by(counts.size, at => Term {
-      weight: Integer.from_int(weights[at]),
-      count: counts[at],
-    })
-
-    return Refutation.by_remainder(
-      WeightedSum { terms: terms.filter(term => not term.weight.is_zero()) },
-      prime,
-    )
+    sum = WeightedSum.of(counts, weights.map(weight => Integer.from_int(weight)))
+    return Refutation.by_remainder(sum, prime)
   }
 
   none

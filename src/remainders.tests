@@ -1,5 +1,5 @@
 import ./model
-import ./samples { Drawn, count, drawn_facts, triangle }
+import ./samples { Drawn, count, drawn_facts, triangle, weighted }
 
 test "three pairs have an odd total just if each is odd" {
   facts = triangle(:exactly, 1_000_001)
@@ -26,10 +26,7 @@ test "groups that count each person five or seven times have to add up to a mult
 
 test "an inequality has no remainder" {
   facts = triangle(:at_most, 1)
-  sum = WeightedSum {
-    terms: facts.counts.map(each => Term { weight: Integer.from_int(1), count: each }),
-  }
-
+  sum = weighted(facts.counts, [1, 1, 1])
   expect refute(facts) is none and not sum.leaves_remainder(facts, 2)
 }
 

@@ -1,6 +1,7 @@
 // Short ways to write facts in tests.
 import big { Integer }
 import ./facts { Count, Example, Facts, Group, Relation }
+import ./sums { WeightedSum }
 
 pub fn integers(numbers: [Int]) -> List<Integer> { numbers.map(number => Integer.from_int(number)) }
 
@@ -11,6 +12,10 @@ pub fn group(members: [Int]) -> Group { Group.of(8, combination => members.has(c
 
 pub fn count(members: [Int], relation: Relation, people: Int) -> Count {
   Count { group: group(members), relation, people: Integer.from_int(people) }
+}
+
+pub fn weighted(counts: [Count], weights: [Int]) -> WeightedSum {
+  WeightedSum.of(counts, integers(weights))
 }
 
 // Two channels, with 10 people in the first and 6 in the second, of whom at most 4 saw both.

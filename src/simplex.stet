@@ -9,7 +9,7 @@ import big { Integer }
 import random
 import ./facts { Count, Example, Facts, FractionalExample, Group, zero }
 import ./rows { Row, divide_exactly }
-import ./sums { Term, WeightedSum }
+import ./sums { WeightedSum }
 
 pub type Tableau {
   pub readonly facts: Facts,
@@ -285,7 +285,7 @@ fn Tableau.mending_column(self, row: Size, direction: Int) -> Size? {
 fn Tableau.contradiction(self, row: Size, sign: Int) -> WeightedSum {
   var multipliers = @multipliers(@rows[row], sign)
   multipliers[@row_variables[row]] = @rows[row].divisor.mul_int(-sign)
-  @sum_of_slacks(multipliers)
+  WeightedSum.of(@facts.counts, @count_weights(multipliers))
 }
 
 // Returns each variable's numerator in a row, times `sign`.
@@ -298,18 +298,33 @@ fn Tableau.multipliers(self, row: Row, sign: Int) -> List<Integer> {
   multipliers
 }
 
-fn Tableau.sum_of_slacks(self, multipliers: [Integer]) -> WeightedSum {
-  var terms = List<Term>()
-  for at, count in @facts.counts {
-    weight = multipliers[@facts.combinations + at].mul_int(slack_sign(count))
-    if not weight.is_zero() { terms.push(Term { weight, count }) }
-  }
-
-  WeightedSum { terms }
+// Turns the multiplier of each count's slack into a weight for the count itself.
+fn Tableau.count_weights(self, multipliers: [Integer]) -> List<Integer> {
+  List.filled_by(@facts.counts.size, at => {
+    multipliers[@facts.combinations + at].mul_int(slack_sign(@facts.counts[at]))
+  })
 }
 
-// A sum that limits `times` times a group's size, and an audience that's right at that limit.
-pub data Optimum { sum: WeightedSum, times: Integer, example: FractionalExample }
+// With these weights, the counts and ties limit `times` times a size or a lead, and the example is
+// right at that limit. Each count and tie has a weight, in the order that they were added, and a
+// tie stands for its first group less its second.
+pub data Optimum {
+  count_weights: List<Integer>,
+  tie_weights: List<Integer>,
+  times: Integer,
+  example: FractionalExample,
+}
+
+// Reads the optimum out of a cost that's least, and that stands for `-sign` times a size or a lead.
+fn Tableau.optimum(self, sign: Int) -> Optimum {
+  multipliers = @multipliers(@cost, 1)
+  Optimum {
+    count_weights: @count_weights(multipliers),
+    tie_weights: copy multipliers[@first_tie()..],
+    times: @cost.divisor.mul_int(sign),
+    example: @example(),
+  }
+}
 
 // Moves from a settled audience to one where `sign` times the group's size is greatest, by the
 // primal simplex method. The counts have to limit that size.
@@ -317,23 +332,12 @@ pub fn Tableau.maximize(edit self, sign: Int, group: Group) -> Optimum {
   @cost = @row_for(zero, -sign, group)
   if @lower_cost() is not none { panic("the counts limit the group") }
 
-  Optimum {
-    sum: @sum_of_slacks(@multipliers(@cost, 1)),
-    times: @cost.divisor.mul_int(sign),
-    example: @example(),
-  }
+  @optimum(sign)
 }
 
 // How much larger one group can be than another.
 pub type Lead =
-  // With these weights, the counts and ties limit `times` times the lead, and the example meets
-  // that. A tie stands for its first group less its second.
-  | greatest(
-    count_weights: List<Integer>,
-    tie_weights: List<Integer>,
-    times: Integer,
-    example: FractionalExample,
-  )
+  | greatest(Optimum)
   | endless(Example)  // These people add to the lead, and can be added any number of times.
 
 // Moves from a settled audience to one where the first group's size less the second's is greatest.
@@ -341,12 +345,7 @@ pub fn Tableau.maximize_lead(edit self, first: Group, second: Group) -> Lead {
   @cost = @row_for_difference(second, first)
   if @lower_cost() is some(column) { return :endless(@growth(column)) }
 
-  var multipliers = @multipliers(@cost, 1)
-  count_weights = List.filled_by(@facts.counts.size, at => {
-    multipliers[@facts.combinations + at].mul_int(slack_sign(@facts.counts[at]))
-  })
-
-  :greatest(count_weights, multipliers.split_off(@first_tie()), @cost.divisor, @example())
+  :greatest(@optimum(1))
 }
 
 // Pivots until the cost is least. If it has no least, this returns a column that lowers it forever.

@@ -60,7 +60,8 @@ test "the optimum's sum and its audience meet" (drawn: List<Drawn>, members: u8)
 
   sign = each(-1, 1)
   asked = drawn_group(members)
-  Optimum { sum, times, .. } = tableau.maximize(sign, asked)
+  Optimum { count_weights, times, .. } = tableau.maximize(sign, asked)
+  sum = WeightedSum.of(facts.counts, count_weights)
   expect times.sign() == sign and sum.limits(facts, asked, times)
 
   (people, scaled_facts) = tableau.scaled()
@@ -73,11 +74,12 @@ test "a tie holds two groups to one size, and has a weight in the limit on a lea
   var tableau = Tableau.new(facts)
   tableau.tie(group([3]), group([1]))
   expect tableau.settle() is none
-  expect tableau.maximize_lead(group([3]), group([2]))
-    == :greatest(integers([1, -1]), integers([1]), Integer.from_int(1), FractionalExample {
-      whole: example([0, 5, 2, 5]),
-      scale: Integer.from_int(1),
-    })
+  expect tableau.maximize_lead(group([3]), group([2])) == :greatest(Optimum {
+    count_weights: integers([1, -1]),
+    tie_weights: integers([1]),
+    times: Integer.from_int(1),
+    example: FractionalExample { whole: example([0, 5, 2, 5]), scale: Integer.from_int(1) },
+  })
 }
 
 test "a lead with no limit comes with people who keep the counts and the ties" {

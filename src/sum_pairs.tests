@@ -1,15 +1,4 @@
-import ./facts { Count }
-import ./samples { count, group, two_channels }
-import ./sums { Term }
-
-fn weighted(counts: [Count], weights: [Int]) -> WeightedSum {
-  WeightedSum {
-    terms: List.filled_by(weights.size, at => Term {
-      weight: Integer.from_int(weights[at]),
-      count: counts[at],
-    }),
-  }
-}
+import ./samples { count, group, two_channels, weighted }
 
 // The question is the reach of two channels, and the unknown is their overlap.
 fn proves(upper: [Int], lower: [Int], unknown: Int, measured: [Int] = [3]) -> Bool {
@@ -24,12 +13,12 @@ fn proves(upper: [Int], lower: [Int], unknown: Int, measured: [Int] = [3]) -> Bo
 }
 
 test "two totals less their unknown overlap limit the reach from both sides" {
-  expect proves([1, 1], [-1, -1], -1)
+  expect proves([1, 1, 0], [-1, -1, 0], -1)
 }
 
 test "the unknown has to suit both sums" {
-  expect not proves([1, 1], [-1, -1], 0)
-  expect not proves([1, 1], [-1, -1], -2)
+  expect not proves([1, 1, 0], [-1, -1, 0], 0)
+  expect not proves([1, 1, 0], [-1, -1, 0], -2)
 }
 
 test "neither sum can use an inequality backward" {
@@ -38,5 +27,5 @@ test "neither sum can use an inequality backward" {
 }
 
 test "an unknown has to be one that the study measures" {
-  expect not proves([1, 1], [-1, -1], -1, measured: [1])
+  expect not proves([1, 1, 0], [-1, -1, 0], -1, measured: [1])
 }

@@ -10,6 +10,18 @@ import ./facts { Audience, Count, Facts, FractionalAudience, Group, Relation, ze
 pub data Term { weight: Integer, count: Count }
 pub data WeightedSum { terms: List<Term> }
 
+// Gives each count the weight at its position, and leaves out those whose weight is 0.
+pub fn WeightedSum.of(counts: [Count], weights: [Integer]) -> WeightedSum {
+  require counts.size == weights.size
+
+  var terms = List<Term>()
+  for at, weight in weights {
+    if not weight.is_zero() { terms.push(Term { weight, count: counts[at] }) }
+  }
+
+  WeightedSum { terms }
+}
+
 // Says whether a count stays an upper limit when it's multiplied by a weight with this sign.
 table allows_sign(relation: Relation, sign: Int) -> Bool {
   :exactly  | _ => true
