@@ -6,9 +6,9 @@ import ./analysis { Answer, Extreme }
 import ./bounds { Side }
 import ./contradictions { Contradiction }
 import ./facts { Count, Example, Group }
+import ./fractions { divide_exactly }
 import ./markets { Market }
 import ./phrases { Channels }
-import ./rows { divide_exactly }
 import ./sums { Term, WeightedSum }
 
 const undecided_warning = """

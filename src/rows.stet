@@ -6,6 +6,7 @@
 // change.
 import big { Integer }
 import ./facts { zero }
+import ./fractions { divide_exactly }
 
 const one: Integer = Integer.from_int(1)
 
@@ -148,11 +149,4 @@ fn wrapping_inverse(odd: Int) -> Int {
   var inverse = odd
   for _ in 0..5 { inverse = inverse *% (2 -% odd *% inverse) }
   inverse
-}
-
-// Divides by one of the number's factors.
-pub fn divide_exactly(number: Integer, divisor: Integer) -> Integer {
-  division = number.div_rem_truncated(divisor) else panic("a factor isn't 0")
-  if not division.remainder.is_zero() { panic("a factor leaves no remainder") }
-  division.quotient
 }

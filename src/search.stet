@@ -9,7 +9,7 @@ import ./facts {
 }
 import ./refutations { Pin, Refutation, Split }
 import ./remainders
-import ./simplex { Fraction, Tableau }
+import ./simplex { Tableau }
 
 // No one way of choosing splits suits all counts, so the attempts take turns among these. One
 // that's layered splits on `layers_and_parts` first, and one that's steered sets new prices for

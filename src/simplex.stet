@@ -8,7 +8,8 @@
 import big { Integer }
 import random
 import ./facts { Count, Example, Facts, FractionalExample, Group, zero }
-import ./rows { Row, divide_exactly }
+import ./fractions { Fraction }
+import ./rows { Row }
 import ./sums { WeightedSum }
 
 pub type Tableau {
@@ -20,29 +21,6 @@ pub type Tableau {
   determinant: Integer,
   // Greedy pivots are quick, but can cycle. After this many, Bland's rule takes over, which can't.
   greedy_pivots: Size,
-}
-
-// A fraction whose denominator is above zero.
-pub data Fraction { numerator: Integer, denominator: Integer }
-
-fn Fraction.compare(self, other: Fraction) -> Int {
-  @numerator.mul(other.denominator).compare(other.numerator.mul(@denominator))
-}
-
-fn Fraction.divided(self) -> big.Division {
-  @numerator.div_rem_floor(@denominator) else panic("a denominator is above zero")
-}
-
-pub fn Fraction.floor(self) -> Integer { @divided().quotient }
-
-pub fn Fraction.is_whole(self) -> Bool { @divided().remainder.is_zero() }
-
-pub fn Fraction.is_nearer_its_floor(self) -> Bool {
-  @divided().remainder.mul_int(2).compare(@denominator) < 0
-}
-
-fn Fraction.numerator_over(self, determinant: Integer) -> Integer {
-  divide_exactly(@numerator.mul(determinant), @denominator)
 }
 
 // Starts from an empty audience, with a random price for one person in each combination.
