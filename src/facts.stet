@@ -42,6 +42,12 @@ pub fn Group.frequency(combinations: Size, fewest: Int, most: Int) -> Group {
   Group.of(combinations, combination => fewest <= u64(combination).count_ones() <= most)
 }
 
+// A layer is the people who saw some number of channels. The highest comes first, as it tends to
+// have the fewest sizes to try.
+pub fn Group.layers(combinations: Size) -> List<Group> {
+  List.filled_by(max_channels, at => Group.frequency(combinations, at + 1, at + 1)).reversed()
+}
+
 pub spec fn Group.includes(self, combination: Int) -> Bool {
   0 <= combination < @members.size and @members[combination]
 }
