@@ -1,6 +1,6 @@
 // Says which studies are sure to narrow a question's range, and by how much.
 import big { Integer }
-import ./analysis { Answer }
+import ./answers { Answer }
 import ./facts { Facts, Group }
 import ./outcomes
 import ./promises { Promise, can_beat, has_no_promise }

@@ -1,3 +1,5 @@
+import big { Integer }
+import ./answers { Extreme }
 import ./model
 import ./samples { Drawn, count, drawn_facts, drawn_group, group }
 

@@ -69,6 +69,13 @@ pub spec fn Bound.is_met(self, facts: Facts, group: Group) -> Bool {
   any fractional: FractionalAudience { @is_met_by(facts, group, fractional) }
 }
 
+pub spec fn Bound.is_right(self, facts: Facts, group: Group, side: Side) -> Bool {
+  @holds(facts, group, side)
+    and @follows_from_its_sum(facts, group, side)
+    and @is_tightest(facts, group, side)
+    and @is_met(facts, group)
+}
+
 // Every sum has to allow for an audience that's right at the bound, even one with fractions.
 proof fn met_bound_is_tightest(
   bound: Bound,

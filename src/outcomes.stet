@@ -1,7 +1,7 @@
 // A promise is kept: whatever a study's results are, the answer that follows is no wider.
 //
 // Nothing here runs. It joins what's known of a promise to what's known of any later answer.
-import ./analysis { Answer }
+import ./answers { Answer }
 import ./bounds { Bound, Side }
 import ./facts { Count, Facts, FractionalAudience, Group }
 import ./promises { Promise }

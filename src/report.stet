@@ -2,7 +2,7 @@
 import big { Integer }
 import unicode
 import ./advice { Advice, Suggestion }
-import ./analysis { Answer, Extreme }
+import ./answers { Answer, Extreme }
 import ./bounds { Side }
 import ./contradictions { Contradiction }
 import ./facts { Count, Example, Group }
