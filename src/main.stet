@@ -2,12 +2,14 @@
 import cli
 import io
 import system
-import ./advice
+import ./advice { advise }
 import ./analysis
+import ./answers { Answer }
 import ./campaign { Campaign }
-import ./markets
+import ./facts { Facts }
+import ./markets { Market }
 import ./phrases { Mistake }
-import ./report
+import ./report { Report }
 
 // Finds the fewest and the most people that a campaign could have reached.
 //
@@ -52,32 +54,43 @@ fn read_campaign(options: Options) -> Campaign {
   read
 }
 
-fn main() -> u8 {
-  options = cli.read<Options>("reach") catch e { return cli.report(e) }
-  read = read_campaign(options) catch e {
-    return io.report(Exit.bad_input.code, "reach: {system.unquoted_line(e.message)}")
+fn required_market(facts: Facts) -> Market {
+  markets.find(facts) else fail Mistake {
+    message: "--percent needs a count of `everyone` above 0, as in \"everyone = 50,000\"",
+  }
+}
+
+fn report_on(
+  read: Campaign,
+  take answers: List<Answer>,
+  has_audience: Bool,
+  options: Options,
+) -> Text {
+  // The market comes first, so that nobody waits for advice only to be refused.
+  market: Market? = if options.percent { required_market(read.facts) } else { none }
+  advice = if options.next {
+    some(advise(read.facts, answers, read.possible_studies()))
+  } else {
+    none
   }
 
-  (text, exit) = match analysis.analyze(read.facts, read.questions) {
-    :answered(answers, has_audience) => {
-      market = if options.percent { markets.find(read.facts) } else { none }
-      if options.percent and market is none {
-        return io.report(
-          Exit.bad_input.code,
-          "reach: --percent needs a count of `everyone` above 0, as in \"everyone = 50,000\"",
-        )
-      }
+  shown = Report { channels: read.channels, answers, has_audience, advice, market }
+  if options.brief { shown.brief() } else { shown.full() }
+}
 
-      next = if options.next {
-        advice.advise(read.facts, answers, read.possible_studies())
-      } else {
-        []
-      }
+// Returns what to print, and how to exit.
+fn respond(options: Options) -> (Text, Exit) {
+  read = read_campaign(options)
+  match analysis.analyze(read.facts, read.questions) {
+    :answered(answers, has_audience) => (report_on(read, answers, has_audience, options), :answered)
+    :contradictory(found) => (report.of_contradictions(found), :contradictory)
+  }
+}
 
-      shown = report.of_answers(read.channels, answers, next, market, has_audience, options.brief)
-      (shown, Exit.answered)
-    }
-    :contradictory(found) => (report.of_contradictions(found), Exit.contradictory)
+fn main() -> u8 {
+  options = cli.read<Options>("reach") catch e { return cli.report(e) }
+  (text, exit) = respond(options) catch e {
+    return io.report(Exit.bad_input.code, "reach: {system.unquoted_line(e.message)}")
   }
 
   io.write_stdout(text) catch e {

@@ -16,39 +16,44 @@ const undecided_warning = """
   The counts may contradict each other. If they don't, these bounds hold.
   """
 
-// A summary of all the answers, and then the evidence for each, unless it's to be brief.
-// `next` has the advice for each answer, or is empty if none was asked for.
-// With a `market`, the summary gives shares of it in place of people.
-pub fn of_answers(
+pub data Report {
   channels: Channels,
-  answers: [Answer],
-  next: [Advice],
-  market: Market?,
-  has_audience: Bool,
-  is_brief: Bool,
-) -> Text {
-  claim if not has_audience { result.starts_with(undecided_warning) }
+  answers: List<Answer>,
+  has_audience: Bool,     // It's false if the search gave up.
+  advice: List<Advice>?,  // If advice was asked for, there's some for each answer.
+  market: Market?,        // With one, the summary gives shares of it in place of people.
+}
 
-  var text = if has_audience { "" } else { "{undecided_warning}\n\n" }
-  for at, answer in answers {
-    text.add("{answer.question.name}: {summary(answer, market)}\n")
-    if next.get(at) is some(advice) { text.add(outlook(advice, market)) }
+// A summary of all the answers.
+pub fn Report.brief(self) -> Text {
+  claim if not @has_audience { result.starts_with(undecided_warning) }
+
+  var text = if @has_audience { "" } else { "{undecided_warning}\n\n" }
+  for at, answer in @answers {
+    text.add("{answer.question.name}: {summary(answer, @market)}\n")
+    if @advice is some(advice) { text.add(outlook(advice[at], @market)) }
   }
 
-  if is_brief { return text }
+  text
+}
 
-  for at, answer in answers {
+// The summary, and then the evidence for each answer.
+pub fn Report.full(self) -> Text {
+  claim if not @has_audience { result.starts_with(undecided_warning) }
+
+  var text = @brief()
+  for at, answer in @answers {
     text.add("\n== {answer.question.name} ==\n")
-    text.add(evidence(channels, answer.question, :lower, answer.fewest))
+    text.add(evidence(@channels, answer.question, :lower, answer.fewest))
     text.add("\n")
     text.add(match answer.most {
-      :limited(most) => evidence(channels, answer.question, :upper, most)
+      :limited(most) => evidence(@channels, answer.question, :upper, most)
       :unlimited(combination) =>
-        "No upper bound, since no count limits \"{channels.describe(combination)}\".\n"
+        "No upper bound, since no count limits \"{@channels.describe(combination)}\".\n"
     })
 
-    if next.get(at) is some(advice) {
-      for each in advice.suggestions { text.add("\n{promise_evidence(each)}") }
+    if @advice is some(advice) {
+      for each in advice[at].suggestions { text.add("\n{promise_evidence(each)}") }
     }
   }
 
