@@ -5,8 +5,9 @@ import sys
 from collections import Counter
 
 sys.dont_write_bytecode = True
-from audit import CHANNELS, TOO_MANY, Count, audit_answers, audit_contradictions
-from audit import frequency, overlap, reach_campaign, run, size_of
+from support.campaigns import CHANNELS, Count, frequency, overlap, reach_campaign, size_of
+from support.checks import TOO_MANY, audit_answers, audit_contradictions
+from support.program import run
 
 
 def audit_few_people(seed):

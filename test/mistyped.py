@@ -5,8 +5,9 @@ import sys
 from collections import Counter
 
 sys.dont_write_bytecode = True
-from audit import run_quickly, run_text, saved_input
-from audit import CHANNELS, exact_counts, frequency, only, reach_campaign, text_of, totals_and_pairs
+from support.campaigns import CHANNELS, exact_counts, frequency, only, reach_campaign, text_of
+from support.campaigns import totals_and_pairs
+from support.program import run_quickly, run_text, saved_input
 
 
 def audit_slip(text, slip):

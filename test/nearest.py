@@ -5,9 +5,10 @@ import re
 import sys
 
 sys.dont_write_bytecode = True
-from audit import CHANNELS, QUESTIONS, Campaign, Count, audited, exact_counts, frequency, hidden_audience
-from audit import number, only, random_phrase, read, read_example, run, run_text, saved_input
-from audit import size_of, totals_and_pairs
+from support.campaigns import CHANNELS, QUESTIONS, Campaign, Count, exact_counts, frequency, hidden_audience
+from support.campaigns import only, random_phrase, size_of, totals_and_pairs
+from support.program import run, run_text, saved_input
+from support.reports import audited, number, read, read_example
 
 
 def drawn_campaign(seed):

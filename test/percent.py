@@ -7,7 +7,9 @@ import sys
 from fractions import Fraction
 
 sys.dont_write_bytecode = True
-from audit import CHANNELS, Count, audited, mixed_campaign, number, run, size_of, subsets
+from support.campaigns import CHANNELS, Count, mixed_campaign, size_of, subsets
+from support.program import run
+from support.reports import audited, number
 
 EVERYONE = ["everyone", "email or (not email)", "at least 0 channels"]
 

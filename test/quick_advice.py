@@ -4,8 +4,9 @@ import random
 import sys
 
 sys.dont_write_bytecode = True
-from audit import CHANNELS, Campaign, exact_counts, frequency, hidden_audience, only, random_phrase
-from audit import run_quickly, saved_input, text_of, totals_and_pairs
+from support.campaigns import CHANNELS, Campaign, exact_counts, frequency, hidden_audience, only
+from support.campaigns import random_phrase, text_of, totals_and_pairs
+from support.program import run_quickly, saved_input
 
 SUMMARIES = {
     "whole_market.txt": """\

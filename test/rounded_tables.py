@@ -6,8 +6,9 @@ import sys
 from fractions import Fraction
 
 sys.dont_write_bytecode = True
-from audit import CHANNELS, Count, audit_contradiction, reach_campaign, run_quickly, size_of, subsets, text_of
-from audit import hidden_audience
+from support.campaigns import CHANNELS, Count, hidden_audience, reach_campaign, size_of, subsets, text_of
+from support.checks import audit_contradiction
+from support.program import run_quickly
 
 
 def table(audience, unit):

@@ -9,8 +9,10 @@ from fractions import Fraction
 from itertools import combinations
 
 sys.dont_write_bytecode = True
-from audit import CHANNELS, QUESTIONS, Campaign, Count, audited, hidden_audience, mixed_campaign
-from audit import number, overlap, random_phrase, read, read_sum, run, size_of, subsets, written
+from support.campaigns import CHANNELS, QUESTIONS, Campaign, Count, hidden_audience, mixed_campaign, overlap
+from support.campaigns import random_phrase, size_of, subsets
+from support.program import run
+from support.reports import audited, number, read, read_sum, written
 
 
 # A slow model, which works out a promise from the ticket's words
