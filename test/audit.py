@@ -11,8 +11,9 @@ from collections import Counter
 from itertools import combinations, combinations_with_replacement
 
 sys.dont_write_bytecode = True
-from support.campaigns import CHANNELS, QUESTIONS, Campaign, Count, fits, frequency, hidden_audience
-from support.campaigns import mixed_campaign, overlap, random_phrase, reach_campaign, size_of, subsets
+from support.campaigns import CHANNELS, QUESTIONS, Campaign, Count, exact_counts, fits, frequency
+from support.campaigns import hidden_audience, mixed_campaign, overlap, random_phrase, reach_campaign, size_of
+from support.campaigns import subsets
 from support.checks import TOO_MANY, audit_answers, audit_contradictions
 from support.reports import audited
 
@@ -23,7 +24,7 @@ def audit_overlaps(seed, scale, overlaps, unconfirmed=0):
     hidden, known = hidden_audience(rng, scale, CHANNELS), list(combinations(CHANNELS, 1))
     for size, how_many in enumerate(overlaps, 2):
         known += rng.sample(list(combinations(CHANNELS, size)), how_many)
-    counts = [Count(phrase, group, "=", size_of(group, hidden)) for phrase, group in map(overlap, known)]
+    counts = exact_counts(map(overlap, known), hidden)
     campaign = Campaign(CHANNELS, counts, QUESTIONS)
     assert audit_answers(campaign, [hidden]) == unconfirmed
     print(f"seed {seed}, {len(counts)} counts: {time.monotonic() - started:.1f}s")
@@ -107,8 +108,7 @@ def audit_remainders(seed):
     sizes = [n for n in range(1, most + 1) if n % prime == 0 or rng.random() < 0.7]
     hidden = {seen: rng.randint(0, scale) for seen in subsets(channels) if len(seen) in sizes}
 
-    totals = [overlap([name]) for name in channels]
-    counts = [Count(phrase, group, "=", size_of(group, hidden)) for phrase, group in totals]
+    counts = exact_counts([overlap([name]) for name in channels], hidden)
     fixed = [frequency("exactly", n) for n in range(1, most + 1) if n % prime != 0]
     fixed += [frequency("at least", most + 1)] if most < len(channels) else []
     for phrase, group in fixed:

@@ -5,7 +5,7 @@ import sys
 from collections import Counter
 
 sys.dont_write_bytecode = True
-from support.campaigns import CHANNELS, Count, frequency, overlap, reach_campaign, size_of
+from support.campaigns import CHANNELS, exact_counts, frequency, overlap, reach_campaign
 from support.checks import TOO_MANY, audit_answers, audit_contradictions
 from support.program import run
 
@@ -17,7 +17,7 @@ def audit_few_people(seed):
     hidden = Counter(frozenset(rng.sample(CHANNELS, rng.choice(sizes))) for _ in range(rng.randint(6, 12)))
     groups = [overlap([name]) for name in CHANNELS] + [overlap(rng.sample(CHANNELS, 2)) for _ in range(2)]
     groups += [frequency("exactly", n) for n in range(1, 9) if n not in sizes]
-    counts = [Count(phrase, group, "=", size_of(group, hidden)) for phrase, group in groups]
+    counts = exact_counts(groups, hidden)
     counts[0] = counts[0]._replace(people=counts[0].people + rng.randint(1, 3))
 
     campaign = reach_campaign(CHANNELS, counts)

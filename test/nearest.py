@@ -1,14 +1,13 @@
 #!/usr/bin/env python3
 """Checks that the audience under each bound is within 16 people of it, wherever one can be."""
 import random
-import re
 import sys
 
 sys.dont_write_bytecode = True
 from support.campaigns import CHANNELS, QUESTIONS, Campaign, Count, exact_counts, frequency, hidden_audience
 from support.campaigns import only, random_phrase, size_of, totals_and_pairs
 from support.program import run, run_text, saved_input
-from support.reports import audited, number, read, read_example
+from support.reports import audited, cut_answers, cut_bounds, number, read, read_bound
 
 
 def drawn_campaign(seed):
@@ -21,30 +20,31 @@ def drawn_campaign(seed):
     return Campaign(channels, exact_counts(groups, hidden), {"reached": QUESTIONS["reached"], **dict(questions)})
 
 
-def read_bounds(sections, campaign):
-    """Yields each bound, as its question, its sign and its people, and the audience under it."""
-    for question, section in zip(campaign.questions, sections, strict=True):
-        for sign, text in zip([-1, 1], read(r"(.*?\n)\n(.*)", section)):
+def limited_bounds(sections, campaign):
+    """Yields each bound that there is, after its question and its sign."""
+    assert list(sections) == list(campaign.questions), sections
+    for question, section in sections.items():
+        for sign, text in zip([-1, 1], cut_bounds(section)):
             if not text.startswith("No upper bound"):
-                people, rows = read(r"At \w+ (\S+), .*?\n\w[^\n]*:\n(.+)", text)
-                yield question, sign, number(people), read_example(rows, campaign)
+                yield question, sign, read_bound(text, sign, campaign)
 
 
 def audit_nearest(seed):
     campaign = drawn_campaign(seed)
-    summary, *sections = re.split(r"\n== .* ==\n", run(campaign).stdout)
+    summary, sections = cut_answers(run(campaign).stdout)
     assert run(campaign, ["--brief"]).stdout == summary, seed
 
-    bounds = list(read_bounds(sections, campaign))
-    for question, sign, people, example in bounds:
+    bounds = list(limited_bounds(sections, campaign))
+    rivals = [bound.example for *_, bound in bounds]
+    for question, sign, bound in bounds:
         group = campaign.questions[question]
-        distance = abs(size_of(group, example) - people)
-        assert all(abs(size_of(group, rival) - people) >= distance for *_, rival in bounds), (seed, question)
+        distance = abs(size_of(group, bound.example) - bound.people)
+        assert all(abs(size_of(group, rival) - bound.people) >= distance for rival in rivals), (seed, question)
         audited["unconfirmed"] += distance > 0
 
         # It may be further off only if a count that's any nearer contradicts the others.
         if distance > 16:
-            nearer = Count(question, group, ">=" if sign > 0 else "<=", people - sign * 16)
+            nearer = Count(question, group, ">=" if sign > 0 else "<=", bound.people - sign * 16)
             result = run(campaign._replace(counts=campaign.counts + [nearer]))
             assert result.returncode == 1, (seed, question, distance)
 

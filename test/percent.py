@@ -9,7 +9,7 @@ from fractions import Fraction
 sys.dont_write_bytecode = True
 from support.campaigns import CHANNELS, Count, mixed_campaign, size_of, subsets
 from support.program import run
-from support.reports import audited, number
+from support.reports import audited, cut_answers, number
 
 EVERYONE = ["everyone", "email or (not email)", "at least 0 channels"]
 
@@ -33,8 +33,8 @@ def line_in_percent(line, market):
 
 
 def report_in_percent(report, market):
-    summary, *evidence = re.split(r"(\n== )", report, maxsplit=1)
-    return "".join([line_in_percent(line, market) + "\n" for line in summary.splitlines()] + evidence)
+    summary, _ = cut_answers(report)
+    return "".join(line_in_percent(line, market) + "\n" for line in summary.splitlines()) + report[len(summary) :]
 
 
 def market_of(campaign):

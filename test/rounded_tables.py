@@ -9,6 +9,7 @@ sys.dont_write_bytecode = True
 from support.campaigns import CHANNELS, Count, hidden_audience, reach_campaign, size_of, subsets, text_of
 from support.checks import audit_contradiction
 from support.program import run_quickly
+from support.reports import cut_contradictions
 
 
 def table(audience, unit):
@@ -24,9 +25,8 @@ def table(audience, unit):
 def audit_rounded(campaign):
     result = run_quickly(text_of(campaign))
     assert result.returncode == 1, result
-    _, first, *others = result.stdout.removesuffix("\n").split("\n\n")
-    for section in [first, *others]:
-        audit_contradiction(section + "\n", campaign, ())
+    for section in cut_contradictions(result.stdout):
+        audit_contradiction(section, campaign, ())
 
 
 def audit_independent_channels():

@@ -2,20 +2,19 @@
 """Checks what --next prints as a reader would, carries out its studies, and ranks them afresh."""
 import math
 import random
-import re
 import sys
-import time
 from fractions import Fraction
 from itertools import combinations
 
 sys.dont_write_bytecode = True
-from support.campaigns import CHANNELS, QUESTIONS, Campaign, Count, hidden_audience, mixed_campaign, overlap
-from support.campaigns import random_phrase, size_of, subsets
-from support.program import run
-from support.reports import audited, number, read, read_sum, written
+from support.campaigns import CHANNELS, QUESTIONS, Campaign, exact_counts, hidden_audience, mixed_campaign
+from support.campaigns import overlap, random_phrase, subsets, text_of, totals_and_pairs
+from support.program import run, run_quickly
+from support.reports import audited, cut_answers, number, read, read_sum, written
 
 
-# A slow model, which works out a promise from the ticket's words
+# A slow model of a promise, which is the most that a question's size can differ between two audiences
+# that fit the counts and give the study the same results. They may have fractions of people.
 
 
 def maximize(objective, rows):
@@ -120,26 +119,26 @@ def printed_by(campaign, *options, extra=()):
 def audit_next(campaign, given, hidden):
     """`given` has each study's groups by their phrases, and `hidden` supplies their results."""
     extra = [f"study {name}: {', '.join(groups)}" for name, groups in given.items()]
-    pairs = map(overlap, [*combinations(campaign.channels, 1), *combinations(campaign.channels, 2)])
-    studies = given or {phrase: {phrase: group} for phrase, group in pairs}
+    studies = given or {phrase: {phrase: group} for phrase, group in totals_and_pairs(campaign.channels)}
 
     plain = printed_by(campaign)
     assert printed_by(campaign, extra=extra) == plain
-    plain_summary, *plain_sections = re.split(r"\n== .* ==\n", plain)
-    summary, *sections = re.split(r"\n== .* ==\n", printed_by(campaign, "--next", extra=extra))
+    plain_summary, plain_sections = cut_answers(plain)
+    summary, sections = cut_answers(printed_by(campaign, "--next", extra=extra))
     assert printed_by(campaign, "--next", "--brief", extra=extra) == summary
 
     expected = ""
-    for at, (line, question) in enumerate(zip(plain_summary.splitlines(), campaign.questions.values(), strict=True)):
-        bounds, *proofs = sections[at].split("\nAfter ")
-        assert bounds == plain_sections[at], sections[at]
+    for at, (line, phrase) in enumerate(zip(plain_summary.splitlines(), campaign.questions, strict=True)):
+        question = campaign.questions[phrase]
+        bounds, *proofs = sections[phrase].split("\nAfter ")
+        assert bounds == plain_sections[phrase], sections[phrase]
         listed = [audit_promise(text, campaign, question, studies) for text in proofs]
         expected += f"{line}\n{outlook(width_in(line), listed)}"
         if len(campaign.channels) <= 4:
             assert listed == ranking(campaign, question, studies, width_in(line)), (campaign, extra, line)
 
         for name, exact in listed:
-            results = [Count(phrase, group, "=", size_of(group, hidden)) for phrase, group in studies[name].items()]
+            results = exact_counts(studies[name].items(), hidden)
             after = printed_by(campaign._replace(counts=campaign.counts + results), "--brief")
             assert width_in(after.splitlines()[at]) <= math.floor(exact) < width_in(line), (after, name)
             audited["newly limited"] += width_in(line) == math.inf
@@ -160,17 +159,16 @@ def audit_mixed(seed):
 
 
 def audit_overlaps(seed, channels, pairs):
-    """Returns how many seconds --next takes for five questions."""
+    """With a few pairs, --next has five seconds for five questions."""
     rng = random.Random(seed)
     hidden = hidden_audience(rng, 10**6, channels)
     known = [*combinations(channels, 1), *rng.sample(list(combinations(channels, 2)), pairs)]
-    counts = [Count(phrase, group, "=", size_of(group, hidden)) for phrase, group in map(overlap, known)]
+    counts = exact_counts(map(overlap, known), hidden)
     campaign = Campaign(channels, counts, {**QUESTIONS, "exactly 2 channels": lambda seen: len(seen) == 2})
     audit_next(campaign, {}, hidden)
 
-    started = time.monotonic()
-    printed_by(campaign, "--next")
-    return time.monotonic() - started
+    result = run_quickly(text_of(campaign), ["--next"], seconds=5)
+    assert result.returncode == 0 and result.stderr == "", result
 
 
 if __name__ == "__main__":
@@ -178,9 +176,7 @@ if __name__ == "__main__":
         audit_mixed(seed)
     for seed in range(3):
         audit_overlaps(seed, CHANNELS[:4], seed)
-        seconds = audit_overlaps(seed, CHANNELS, 6)
-        print(f"seed {seed}, eight channels and six pairs: {seconds:.1f}s")
-        assert seconds < 5
+        audit_overlaps(seed, CHANNELS, 6)
 
     for kind in ["no promise", "more than five", "rounded promise", "several unknowns", "newly limited", "<=", ">="]:
         assert audited[kind] > 0, kind

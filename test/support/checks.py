@@ -4,7 +4,8 @@ import re
 
 from .campaigns import fits, reach_campaign, size_of
 from .program import run
-from .reports import audited, number, read, read_count, read_example, read_person, read_sum, written
+from .reports import audited, cut_answers, cut_bounds, cut_contradictions, number, read, read_bound
+from .reports import read_count, read_person, read_sum, written
 
 # This stands for a list of every audience, where there are too many to list.
 TOO_MANY = object()
@@ -13,8 +14,8 @@ TOO_MANY = object()
 def audit_bound(text, sign, campaign, group, hidden):
     """Returns the bound as the summary should show it."""
     side, direction = ("most", "down") if sign == 1 else ("least", "up")
-    printed, argument, witness, rows = read(rf"At {side} (\S+), (.*?)\n(\w[^\n]*):\n(.+)", text)
-    bound = number(printed)
+    bound, argument, witness, example = read_bound(text, sign, campaign)
+    printed = written(bound)
     terms = read(r"by this sum:\n(.*\n)  = .*", argument)[0] if argument.startswith("by") else ""
     total, times = read_sum(terms, campaign, sign)
     assert all(sign * times[seen] >= sign * group(seen) for seen in times), text
@@ -26,7 +27,7 @@ def audit_bound(text, sign, campaign, group, hidden):
     assert argument == (by_sum if terms else "whatever the counts (the empty sum)."), text
     audited[f"rounded {direction}"] += total != bound
 
-    size = size_of(group, read_example(rows, campaign))
+    size = size_of(group, example)
     if size == bound:
         assert witness == "Attainable, as in this audience", text
         return f"at {side} {printed}"
@@ -47,11 +48,11 @@ def audit_answers(campaign, hidden):
     """`hidden` lists some audiences that fit. Returns how many bounds are unconfirmed."""
     result = run(campaign)
     assert result.returncode == 0 and result.stderr == "", result
-    summary, *sections = re.split(r"\n== (.*) ==\n", result.stdout)
-    assert sections[::2] == list(campaign.questions), result
+    summary, sections = cut_answers(result.stdout)
+    assert list(sections) == list(campaign.questions), result
     expected = ""
-    for (question, group), section in zip(campaign.questions.items(), sections[1::2]):
-        lower, upper = read(r"(.*?\n)\n(.*)", section)
+    for question, group in campaign.questions.items():
+        lower, upper = cut_bounds(sections[question])
         fewest = audit_bound(lower, -1, campaign, group, hidden)
         if upper.startswith("No"):
             most = audit_no_bound(upper, campaign, group)
@@ -101,9 +102,7 @@ def audit_contradictions(campaign, everybody=()):
     """
     result = run(campaign)
     assert result.returncode == 1 and result.stderr == "", result
-    heading, *sections = re.split(r"(?<=\n)\n", result.stdout)
-    assert heading == "The counts contradict each other, so no question is answered.\n" and sections, result
-    found = [audit_contradiction(section, campaign, everybody) for section in sections]
+    found = [audit_contradiction(section, campaign, everybody) for section in cut_contradictions(result.stdout)]
     named = set().union(*found)
     assert len(named) == sum(map(len, found)), result
     audited["several contradictions"] += len(found) > 1

@@ -15,10 +15,10 @@ def run(campaign, options=(), extra_lines=()):
     return run_text(text_of(campaign, extra_lines), options)
 
 
-def run_quickly(text, options=()):
-    """Allows ten seconds. That's of the program's own time, so that a busy machine doesn't count."""
-    result = run_text(text, options, preexec_fn=lambda: resource.setrlimit(resource.RLIMIT_CPU, (10, 10)))
-    assert result.returncode >= 0, f"this took over ten seconds:\n{text}"
+def run_quickly(text, options=(), seconds=10):
+    """The limit is on the program's own time, so that a busy machine doesn't count."""
+    result = run_text(text, options, preexec_fn=lambda: resource.setrlimit(resource.RLIMIT_CPU, (seconds, seconds)))
+    assert result.returncode >= 0, f"this took over {seconds} seconds:\n{text}"
     return result
 
 

@@ -1,6 +1,6 @@
 """Reads the parts of a report, from its printed text alone."""
 import re
-from collections import Counter
+from collections import Counter, namedtuple
 from fractions import Fraction
 
 from .campaigns import fits, subsets
@@ -8,12 +8,34 @@ from .campaigns import fits, subsets
 # How often each kind of thing has been audited, to show that the campaigns reach them all.
 audited = Counter()
 
+# `argument` has a bound's sum, and `witness` is the line above its example.
+Bound = namedtuple("Bound", "people argument witness example")
+
 
 def read(pattern, text):
     """The pattern has to match all of the text, so that nothing is printed without being audited."""
     match = re.fullmatch(pattern, text, re.S)
     assert match, (pattern, text)
     return match.groups()
+
+
+def cut_answers(report):
+    """Returns a report's summary, and the evidence for each question by its phrase."""
+    summary, *rest = re.split(r"\n== (.*) ==\n", report)
+    sections = dict(zip(rest[::2], rest[1::2]))
+    assert list(sections) == rest[::2], report
+    return summary, sections
+
+
+def cut_bounds(section):
+    """Returns the evidence for a question's lower bound, and for its upper one."""
+    return read(r"(.*?\n)\n(.*)", section)
+
+
+def cut_contradictions(report):
+    heading, *sections = re.split(r"(?<=\n)\n", report)
+    assert heading == "The counts contradict each other, so no question is answered.\n" and sections, report
+    return sections
 
 
 def written(value):
@@ -69,3 +91,10 @@ def read_example(rows, campaign):
         example[seen] = number(people)
     assert fits(example, campaign.counts), rows
     return example
+
+
+def read_bound(text, sign, campaign):
+    """Reads the evidence for an upper bound if `sign` is 1, and for a lower one if it's -1."""
+    side = "most" if sign == 1 else "least"
+    people, argument, witness, rows = read(rf"At {side} ([\d,]+), (.*?)\n(\w[^\n]*):\n(.+)", text)
+    return Bound(number(people), argument, witness, read_example(rows, campaign))
