@@ -15,8 +15,9 @@ def audit_slip(text, slip):
     result = run_quickly(text)
     named = [line.split(": ")[1] for line in result.stdout.splitlines() if line.startswith("  line ")]
     assert result.returncode == 1 and slip in named, result
+    channels = next(line for line in text.splitlines() if line.startswith("channels:"))
     for dropped in named:
-        others = [text.splitlines()[0]] + [count for count in named if count != dropped]
+        others = [channels] + [count for count in named if count != dropped]
         assert run_text("\n".join(others), ["--brief"]).stdout.startswith("reached: "), dropped
 
 

@@ -50,7 +50,6 @@ def audit_nearest(seed):
 
 
 def audit_stuck_at_bound():
-    """Whole people fit from 18,689 up, but a search has to be held at one size to find them."""
     report = run_text(saved_input("stuck_at_bound.txt")).stdout
     (size,) = read(r".*\nAt least 18,687, .*? was found has (\S+):.*", report)
     assert 0 < number(size) - 18_687 <= 16, size

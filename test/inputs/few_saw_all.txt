@@ -1,3 +1,7 @@
+# The last count is off by one, and fractions of people still fit. Whole people would need two who
+# saw all eight channels, where there's room for at most one. It takes a remainder at each size of
+# that group to see this (src/pins.stet). Without that, the search was slow and named too many
+# counts. test/mistyped.py runs this.
 channels: email, webinar, search, social, video, display, podcast, events
 email = 90
 webinar = 68

@@ -1,3 +1,7 @@
+# These counts are true, and easy. test/mistyped.py then adds one to those who saw five channels.
+# That traps a fraction among those who saw some number of channels, and splitting on single
+# combinations never gets it out. It took over a minute before the layered attempts
+# (src/branching.stet).
 channels: email, webinar, search, social, video, display, podcast, events
 email = 53
 webinar = 79

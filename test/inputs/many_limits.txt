@@ -1,3 +1,6 @@
+# Many of these counts are limits, and --next solves two copies of them at once. When everyone had
+# the same price, most pivots tied and gained nothing, and that took minutes. Tableau.draw_prices
+# prevents it (src/simplex.stet). test/quick_advice.py runs this.
 channels: email, webinar, search, social, video, display, podcast, events
 email = 59
 webinar <= 121

@@ -1,3 +1,6 @@
+# `at least 3 channels` is 18,687 or more, but whole people only fit from 18,689 up. A search that's
+# free to move toward the bound gets stuck there, among fractions, so it takes an aim at an exact
+# distance to find an audience nearby (src/hunts.stet). test/nearest.py runs this.
 channels: email, webinar, search, social, video, display, podcast
 email = 22642
 webinar = 53616

@@ -1,3 +1,6 @@
+# Twelve people leave nearly all of the 256 combinations empty. So most rows of a tableau are at 0,
+# and the pivots of --next gained nothing for a long time. Tableau.draw_nudges breaks those ties
+# (src/simplex.stet). test/quick_advice.py runs this.
 channels: email, webinar, search, social, video, display, podcast, events
 email = 3
 webinar = 4

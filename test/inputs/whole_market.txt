@@ -1,3 +1,6 @@
+# The count of everyone makes all audiences equally large. When everyone had the same price, they
+# all cost the same, so the pivots of --next tied, and it took minutes. Tableau.draw_prices prevents
+# that (src/simplex.stet). test/quick_advice.py runs this.
 channels: email, webinar, search, social, video, radio, print, events
 email = 30,612
 webinar = 24,372
