@@ -37,7 +37,7 @@ test "a count that an argument about whole people uses, but doesn't need, isn't 
   expect narrowed(needed.assuming(spare), refutation, []).named == needed
 }
 
-test "the verdict is the model's, and the counts that aren't named agree" (drawn: List<Drawn>) {
+fn compare_with_model(drawn: [Drawn]) {
   counts = model.capped(drawn)
   facts = drawn_facts(counts)
   verdict = judge(facts, [])
@@ -61,4 +61,14 @@ test "the verdict is the model's, and the counts that aren't named agree" (drawn
       }
     }
   }
+}
+
+test "the verdict is the model's, and the counts that aren't named agree" (drawn: List<Drawn>) {
+  compare_with_model(drawn)
+}
+
+// Drawn counts seldom give a contradiction of this kind.
+test "the verdict is the model's where only half people fit" {
+  pairs: List<u8> = [0b00110, 0b10100, 0b10010]
+  compare_with_model(pairs.map(members => Drawn { members, relation: :exactly, people: 1 }))
 }
